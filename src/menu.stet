@@ -1,0 +1,109 @@
+// The built-in menu.
+import ./words { Word }
+
+pub data Dish { first: Word, second: Word }
+
+// Two rules limit what can go here, and menu.tests checks both. No two dishes may have the same
+// pair of endings, or a garbled one would have two answers. And any sound can land on any ending,
+// so there's no duck, corn or stew: another sound would make those obscene or a slur.
+const names: List<Text> = [
+  "bacon sandwich",
+  "baked beans",
+  "banana bread",
+  "beef tacos",
+  "belgian waffles",
+  "blueberry muffins",
+  "braised cabbage",
+  "bread pudding",
+  "carrot cake",
+  "celery soup",
+  "cheese nachos",
+  "cherry pie",
+  "chicken wings",
+  "chocolate mousse",
+  "cinnamon toast",
+  "clam chowder",
+  "crab cakes",
+  "cream puffs",
+  "dried mango",
+  "french fries",
+  "fried rice",
+  "fruit salad",
+  "fudge brownies",
+  "garlic bread",
+  "glazed ham",
+  "greek salad",
+  "green beans",
+  "grilled cheese",
+  "hash browns",
+  "honey cake",
+  "jam doughnuts",
+  "jelly beans",
+  "kale chips",
+  "lemon tart",
+  "lentil curry",
+  "lime sorbet",
+  "lobster bisque",
+  "mashed potatoes",
+  "melon balls",
+  "mushroom risotto",
+  "noodle soup",
+  "peach cobbler",
+  "peanut butter",
+  "pesto pasta",
+  "pickled gherkins",
+  "poached pears",
+  "pork belly",
+  "pumpkin pie",
+  "roast beef",
+  "sausage rolls",
+  "scotch broth",
+  "scrambled tofu",
+  "seared scallops",
+  "smoked salmon",
+  "snow peas",
+  "spicy noodles",
+  "sponge cake",
+  "spring rolls",
+  "steamed dumplings",
+  "strawberry shortcake",
+  "stuffed peppers",
+  "sweet potatoes",
+  "toffee pudding",
+  "treacle tart",
+  "tuna melt",
+  "turkey sandwich",
+  "vanilla custard",
+  "veggie burger",
+  "wheat crackers",
+  "whipped cream",
+  "wild rice",
+  "winter squash",
+]
+
+fn split_by_sound(name: Str) -> Dish {
+  [some(first), some(second)] = name.words().map(word => Word.read(word)) else {
+    panic("a dish is two words that open with known sounds")
+  }
+
+  Dish { first, second }
+}
+
+pub const dishes: List<Dish> = names.map(name => split_by_sound(name))
+
+// Spells a word of the menu as the menu does, as in "celery", and any other as it sounds.
+pub fn spell(word: Word) -> Text {
+  for name in names {
+    for written in name.words() {
+      if Word.read(written) == word { return written }
+    }
+  }
+
+  word.spelling()
+}
+
+pub fn Dish.name(self) -> Text { "{spell(@first)} {spell(@second)}" }
+
+pub fn Dish.has_endings_of(self, other: Dish) -> Bool {
+  @first.ending == other.first.ending and @second.ending == other.second.ending
+}

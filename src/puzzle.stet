@@ -1,0 +1,144 @@
+// Deals a night's puzzle: a hidden pattern, the rounds that show it, and the final order.
+import random
+import ./menu { Dish }
+import ./pattern { Pattern }
+import ./words { Word }
+
+pub const round_count = 3
+
+pub table Night | guests: Size {
+  quiet         | 2
+  busy          | 3
+  bad           | 4
+}
+
+// A table's order, with two words for each guest.
+pub type Order = List<Word>
+
+pub fn dish_of(order: [Word], guest: Size) -> Dish {
+  Dish { first: order[2 * guest], second: order[2 * guest + 1] }
+}
+
+// The orders are kept as the guests gave them, so whatever the waiter says comes from the one
+// pattern.
+pub type Puzzle {
+  pub readonly night: Night,
+  pub readonly pattern: Pattern,
+  pub readonly rounds: List<Order>,
+  pub readonly final_order: Order,
+}
+  claim @pattern.sources.size == 2 * @night.guests and @final_order.size == 2 * @night.guests
+  claim @rounds.size == round_count and every order in @rounds { order.size == 2 * @night.guests }
+  claim every a in 0..@final_order.size {
+    every b in 0..a {
+      any order in @rounds { order[a].sound != order[b].sound }
+    }
+  }
+
+// Any pattern that garbles the rounds as the waiter did is the waiter's pattern.
+pub proof fn only_one_pattern_fits(puzzle: Puzzle, other: Pattern) {
+  require other.sources.size == puzzle.pattern.sources.size
+  require every order in puzzle.rounds { other.garble(order) == puzzle.pattern.garble(order) }
+  claim other == puzzle.pattern
+
+  prove every place in 0..other.sources.size {
+    other.sources[place] == puzzle.pattern.sources[place]
+  } by {
+    spec a = other.sources[place]
+    spec b = puzzle.pattern.sources[place]
+    prove every order in puzzle.rounds { order[a].sound == order[b].sound } by {
+      prove other.garble(order)[place].sound == order[a].sound
+      prove puzzle.pattern.garble(order)[place].sound == order[b].sound
+    }
+
+    alike_places_are_one(puzzle, a, b)
+  }
+
+  prove other.sources == puzzle.pattern.sources
+  prove every place in 0..other.sources.size {
+    other.destinations[place] == puzzle.pattern.destinations[place]
+  }
+}
+
+proof fn alike_places_are_one(puzzle: Puzzle, a: Size, b: Size) {
+  require a < puzzle.final_order.size and b < puzzle.final_order.size
+  require every order in puzzle.rounds { order[a].sound == order[b].sound }
+  claim a == b
+}
+
+// Two places that had the same sound in all of these orders could be mistaken for each other.
+fn tell_places_apart(orders: [Order], places: Size) -> Bool {
+  require every order in orders { order.size == places }
+
+  for a in 0..places {
+    for b in 0..a {
+      if orders.all(order => order[a].sound == order[b].sound) { return false }
+    }
+  }
+
+  true
+}
+
+fn draw_loop_sizes(night: Night, edit rng: random.Rng) -> List<Size> {
+  match night {
+    :quiet => [2, 2]
+    :busy => if rng.chance(0.5) { [3, 3] } else { [2, 4] }
+    :bad => [8]
+  }
+}
+
+fn draw_pattern(night: Night, edit rng: random.Rng) -> Pattern {
+  claim result.sources.size == 2 * night.guests
+
+  var pattern = Pattern(2 * night.guests)
+  var places = List.filled_by(2 * night.guests, place => Size(place))
+  rng.shuffle(edit places)
+  for size in draw_loop_sizes(night, edit rng) {
+    members = places.split_off(places.size - size)
+    for place in members[1..] { pattern.trade(members[0], place) }
+  }
+
+  pattern
+}
+
+// Draws an order in which the pattern changes every word, and takes its dishes out of `unserved`.
+fn draw_order(
+  pattern: Pattern,
+  repeats_a_sound: Bool,
+  edit unserved: List<Dish>,
+  edit rng: random.Rng,
+) -> Order {
+  claim result.size == pattern.sources.size
+
+  places = pattern.sources.size
+  loop {
+    dishes = rng.sample(unserved, places / 2)
+    order: Order = List.filled_by(places, place => {
+      if place % 2 == 0 { dishes[place / 2].first } else { dishes[place / 2].second }
+    })
+
+    if (Set.of(order.map(word => word.sound)).size < places) != repeats_a_sound { continue }
+    if pattern.garble(order).any(word => order.has(word)) { continue }
+    unserved.retain(dish => not dishes.has(dish))
+    return order
+  }
+}
+
+// Each round repeats a sound, so that no round gives the pattern away by itself. The final order
+// repeats none, so that it has one answer, which takes the whole pattern to find.
+pub fn deal(night: Night, seed: Int) -> Puzzle {
+  claim result.night == night
+
+  var rng = random.new(seed)
+  pattern = draw_pattern(night, edit rng)
+  loop {
+    var unserved = copy menu.dishes, rounds = List<Order>()
+    for _ in 0..round_count {
+      rounds.push(draw_order(pattern, true, edit unserved, edit rng))
+    }
+
+    if not tell_places_apart(rounds, pattern.sources.size) { continue }
+    final_order = draw_order(pattern, false, edit unserved, edit rng)
+    return Puzzle { night, pattern, rounds, final_order }
+  }
+}

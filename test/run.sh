@@ -2,4 +2,5 @@
 # Tries the built program, $PROGRAM, in an empty folder.
 set -eu
 
-"$PROGRAM" | grep -q 'jelly beans'
+echo menu | "$PROGRAM" > out
+grep -q 'winter squash' out

@@ -1,0 +1,33 @@
+// Reads a line that the player typed.
+import ./menu { Dish }
+import ./puzzle { dish_of }
+import ./words { Word }
+
+// Each name starts with a vowel, so it can't be mistaken for a word of a dish.
+pub const guest_names: List<Text> = ["Ada", "Eli", "Ivy", "Uma"]
+
+pub type Command = dishes(List<Dish>) | look | menu | help | quit | unknown_word(Text) | half_a_dish
+
+const separators = ascii_set_where(byte => not byte.is_letter())
+
+// Case, numbers, punctuation and guests' names are ignored, so a row can be typed as it's shown.
+pub fn parse(line: Str) -> Command {
+  lower = line.lower_ascii()
+  typed = lower.split_in(separators).filter(part => {
+    not part.is_empty() and not guest_names.any(name => name.equals_no_case_ascii(part))
+  })
+
+  match typed {
+    [] if line.contains("?") => return :help
+    [] | ["look"] => return :look
+    ["menu"] => return :menu
+    ["help"] => return :help
+    ["quit" | "exit"] => return :quit
+    else => {}
+  }
+
+  var words = List<Word>()
+  for text in typed { words.push(Word.read(text) else return :unknown_word(text)) }
+  if words.size % 2 != 0 { return :half_a_dish }
+  :dishes(List.filled_by(words.size / 2, index => dish_of(words, index)))
+}

@@ -1,0 +1,22 @@
+const jelly_beans = Dish {
+  first: Word { sound: :j, ending: "elly" },
+  second: Word { sound: :b, ending: "eans" },
+}
+
+test "a dish may be typed loosely" {
+  line = each("jelly beans", "  JELLY\tBeans!\r", "Ada  1 jelly  2 beans", "\"jelly-beans\"")
+  expect parse(line) == :dishes([jelly_beans])
+}
+
+test "a line may hold several dishes" {
+  line = each("jelly beans, jelly beans", "jelly beans jelly beans")
+  expect parse(line) == :dishes([jelly_beans, jelly_beans])
+}
+
+test "commands, and lines that aren't dishes" {
+  expect parse(each("", " ", "look")) == :look
+  expect parse(each("?", "Help")) == :help
+  expect parse(each("quit", "exit")) == :quit
+  expect parse(each("jelly", "jelly beans toast")) == :half_a_dish
+  expect parse("apple pie") == :unknown_word("apple")
+}

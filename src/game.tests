@@ -1,0 +1,25 @@
+import ./puzzle { Night, deal }
+
+test "rounds open in turn, and only when every dish is restored" (night: Night, seed: Int) {
+  var game = Game(deal(night, seed))
+  for round in 0..round_count {
+    for guest in reverse 0..night.guests {
+      expect game.open_round() == round
+      expect game.guess(round, dish_of(game.puzzle.rounds[round], guest)) == :right(guest)
+    }
+  }
+
+  expect game.open_round() is none and game.slips == 0
+}
+
+test "only a wrong guess at a dish that's still garbled is a slip" {
+  puzzle = deal(:busy, 1)
+  ordered = dish_of(puzzle.rounds[0], 1)
+  garbled = dish_of(puzzle.pattern.garble(puzzle.rounds[0]), 1)
+  var game = Game(puzzle)
+  expect game.guess(0, garbled) == :wrong(1)
+  expect game.guess(0, dish_of(puzzle.rounds[1], 1)) == :fits_nobody
+  expect game.guess(0, ordered) == :right(1)
+  expect game.guess(0, each(ordered, garbled)) == :repeated(1)
+  expect game.slips == 1 and game.restored == [ordered]
+}

@@ -1,0 +1,98 @@
+// All that the program says. Each function returns whole lines, without the last one's ending.
+import unicode
+import ./command { guest_names }
+import ./game { Game, Round, Verdict }
+import ./menu { Dish, spell }
+import ./puzzle { Night, dish_of, round_count }
+import ./words { Word }
+
+pub const help = """
+  Type a dish, such as "jelly beans", or several on a line. Or else type:
+    look     to see the order again
+    menu     to see every dish that the kitchen makes
+    quit     to leave
+  """
+
+pub const half_a_dish = "Every dish is two words. Type \"help\" for what else you can say."
+pub const goodbye = "The waiter waves you out. \"Nood gight!\""
+
+table habit(night: Night) -> Str {
+  :quiet => "Tonight is quiet, so his sounds only swap in pairs."
+  :busy  => "Tonight is busy, so some sounds chase each other in a loop."
+  :bad   => "Tonight is bad, so his sounds run in one loop around the whole table."
+}
+
+pub fn welcome(night: Night, seed: Int) -> Text {
+  """
+    THE WAITER'S MIXED WORDS  (--night {night.name} --seed {seed})
+
+    The waiter trades the opening sounds of words, so "jelly beans" come out as
+    "belly jeans". Endings stay put, but sounds can jump from guest to guest.
+    He keeps to one pattern all night: if word 1's sound lands on word 4 once,
+    it always does. Learn the pattern, because you'll be ordering last.
+    {habit(night)}
+
+    {help}
+    """
+}
+
+pub fn unknown_word(word: Str) -> Text {
+  "No dish opens like \"{word}\". Type \"help\" for what you can say."
+}
+
+// Lines the cells up in indented columns.
+fn columns(rows: [List<Text>]) -> Text {
+  unicode.format_table(rows, []).lines().map(line => "  {line}").join("\n")
+}
+
+pub fn whole_menu() -> Text {
+  columns(menu.dishes.chunks(3).map(row => row.map(dish => dish.name())))
+}
+
+// A guest's name and two words, numbered from 1 as the player counts them.
+fn guest_row(order: [Word], guest: Size) -> List<Text> {
+  dish = dish_of(order, guest)
+  [
+    guest_names[guest],
+    "{2 * guest + 1} {spell(dish.first)}",
+    "{2 * guest + 2} {spell(dish.second)}",
+  ]
+}
+
+pub fn board(game: Game, round: Round) -> Text {
+  ordered = game.puzzle.rounds[round]
+  said = game.puzzle.pattern.garble(ordered)
+  rows = List.filled_by(game.puzzle.night.guests, guest => {
+    restored: Text = if game.is_restored(round, guest) {
+      "= {dish_of(ordered, guest).name()}"
+    } else {
+      "= ?"
+    }
+
+    guest_row(said, guest) + [restored]
+  })
+
+  "Round {round + 1} of {round_count}. The waiter reads back the order:\n{columns(rows)}"
+}
+
+pub const fits_nobody = "Nobody's dish has those endings. Only the opening sounds move."
+
+pub fn verdict(game: Game, round: Round, guess: Dish, outcome: Verdict) -> Text {
+  match outcome {
+    :right(guest) => "Yes! {guest_names[guest]} ordered {guess.name()}."
+    :repeated(guest) => "You've already restored {guest_names[guest]}'s dish."
+    :fits_nobody => "\"{guess.name()}\"? {fits_nobody}"
+    :wrong(guest) => {
+      ordered = dish_of(game.puzzle.rounds[round], guest)
+      comment = if guess.first == ordered.first {
+        "Only \"{spell(guess.first)}\" is right."
+      } else if guess.second == ordered.second {
+        "Only \"{spell(guess.second)}\" is right."
+      } else {
+        "Neither word is right."
+      }
+
+      "{guest_names[guest]} frowns at \"{guess.name()}\". {comment}"
+    }
+  }
+}

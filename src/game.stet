@@ -1,6 +1,7 @@
 // The rules of play: what a guess does, and how far the player has come.
 import ./menu { Dish }
-import ./puzzle { Puzzle, dish_of, round_count }
+import ./puzzle { Order, Puzzle, dish_of, guest_with_endings, round_count }
+import ./words { Sound, Word }
 
 pub type Round = Size where it < round_count
 
@@ -54,8 +55,42 @@ pub fn Game.guess(edit self, round: Round, dish: Dish) -> Verdict {
     return :right(guest)
   }
 
-  guest = ordered.find_where(each_dish => each_dish.has_endings_of(dish)) else return :fits_nobody
+  guest = guest_with_endings(@puzzle.rounds[round], dish) else return :fits_nobody
   if @is_restored(round, guest) { return :repeated(guest) }
   @slips += 1
   :wrong(guest)
+}
+
+pub type Service =
+  | served
+  | garbled(Order)  // It holds what the waiter said.
+  | other_sounds(extra: List<Sound>, missing: List<Sound>)
+
+// Returns the sounds of `words` that are left when each of `others` has taken away its own.
+fn spare_sounds(words: [Word], others: [Word]) -> List<Sound> {
+  var spare = words.map(word => word.sound)
+  for other in others {
+    if spare.find(other.sound) is some(at) { _ = spare.remove(at) }
+  }
+
+  spare
+}
+
+// Tells the waiter the final order. One that no pattern could put right isn't counted as a slip.
+pub fn Game.order(edit self, spoken: [Word]) -> Service {
+  require spoken.size == @puzzle.final_order.size
+  proved require @open_round() is none
+  claim (result is :served) == (@puzzle.pattern.garble(spoken) == @puzzle.final_order)
+  claim if spoken == @puzzle.answer() { result is :served }
+  claim @puzzle == old @puzzle and @restored == old @restored
+
+  said = @puzzle.pattern.garble(spoken)
+  if said == @puzzle.final_order { return :served }
+  extra = spare_sounds(spoken, @puzzle.final_order)
+  if not extra.is_empty() {
+    return :other_sounds(extra, spare_sounds(@puzzle.final_order, spoken))
+  }
+
+  @slips += 1
+  :garbled(said)
 }

@@ -23,3 +23,32 @@ test "only a wrong guess at a dish that's still garbled is a slip" {
   expect game.guess(0, each(ordered, garbled)) == :repeated(1)
   expect game.slips == 1 and game.restored == [ordered]
 }
+
+fn at_final_order(night: Night, seed: Int) -> Game {
+  var game = Game(deal(night, seed))
+  for round in 0..round_count {
+    for guest in 0..night.guests {
+      _ = game.guess(round, dish_of(game.puzzle.rounds[round], guest))
+    }
+  }
+
+  game
+}
+
+test "copying the waiter wins only on a quiet night, and plain speech never does" (
+  night: Night,
+  seed: Int,
+) {
+  var game = at_final_order(night, seed)
+  wanted = game.puzzle.final_order
+  copied = game.puzzle.pattern.garble(wanted)
+  expect game.order(wanted) == :garbled(copied) and game.slips == 1
+  expect (game.order(copied) is :served) == (night is :quiet)
+  expect game.order(game.puzzle.answer()) is :served
+}
+
+test "a final order with the wrong sounds is explained, and isn't a slip" {
+  var game = at_final_order(:busy, 1), spoken = game.puzzle.answer()
+  lost = replace(edit spoken[0].sound, spoken[1].sound)
+  expect game.order(spoken) == :other_sounds([spoken[1].sound], [lost]) and game.slips == 0
+}

@@ -4,7 +4,8 @@ import ./command { guest_names }
 import ./game { Game, Round, Verdict }
 import ./menu { Dish, spell }
 import ./puzzle { Night, dish_of, round_count }
-import ./words { Word }
+import ./pattern { Pattern }
+import ./words { Sound, Word }
 
 pub const help = """
   Type a dish, such as "jelly beans", or several on a line. Or else type:
@@ -75,13 +76,15 @@ pub fn board(game: Game, round: Round) -> Text {
   "Round {round + 1} of {round_count}. The waiter reads back the order:\n{columns(rows)}"
 }
 
-pub const fits_nobody = "Nobody's dish has those endings. Only the opening sounds move."
+pub fn fits_nobody(dish: Dish) -> Text {
+  "Nobody's dish has the endings of \"{dish.name()}\". Only openings move."
+}
 
 pub fn verdict(game: Game, round: Round, guess: Dish, outcome: Verdict) -> Text {
   match outcome {
     :right(guest) => "Yes! {guest_names[guest]} ordered {guess.name()}."
     :repeated(guest) => "You've already restored {guest_names[guest]}'s dish."
-    :fits_nobody => "\"{guess.name()}\"? {fits_nobody}"
+    :fits_nobody => fits_nobody(guess)
     :wrong(guest) => {
       ordered = dish_of(game.puzzle.rounds[round], guest)
       comment = if guess.first == ordered.first {
@@ -95,4 +98,65 @@ pub fn verdict(game: Game, round: Round, guess: Dish, outcome: Verdict) -> Text 
       "{guest_names[guest]} frowns at \"{guess.name()}\". {comment}"
     }
   }
+}
+
+// `draft` has what the player means to say for each guest, so far.
+pub fn final_board(game: Game, draft: [Dish?]) -> Text {
+  proved require game.open_round() is none
+
+  rows = List.filled_by(draft.size, guest => {
+    guest_row(game.puzzle.final_order, guest) + ["you say: {draft[guest]?.name() else "?"}"]
+  })
+
+  """
+    The final order is yours to give. The table wants:
+    {columns(rows)}
+    Type each dish garbled, so that the waiter's pattern puts it right.
+    """
+}
+
+fn dish_names(order: [Word]) -> Text {
+  List.filled_by(order.size / 2, guest => dish_of(order, guest).name()).join(", ")
+}
+
+pub fn exchange(spoken: [Word], said: [Word]) -> Text {
+  "You say:  {dish_names(spoken)}\nHe says:  {dish_names(said)}"
+}
+
+pub fn sent_back(wanted: [Word], said: [Word]) -> Text {
+  right = List.filled_by(wanted.size, place => said[place] == wanted[place]).count(same => same)
+  "The kitchen is baffled. {right} of {wanted.size} words came out right. Change a dish or two."
+}
+
+pub fn other_sounds(extra: [Sound], missing: [Sound]) -> Text {
+  var text = "He only moves sounds, so that can't come out right yet.\n"
+    + "You have a spare {extra.map(sound => sound.name).join(", ")} "
+    + "and no {missing.map(sound => sound.name).join(", ")}."
+  if (extra.has(:s) and missing.has(:k)) or (extra.has(:k) and missing.has(:s)) {
+    text.add(" A c is heard as s before e or i, and otherwise as k.")
+  }
+
+  text
+}
+
+// Draws each loop, as in "1 > 4 > 2 > 1".
+fn routes(pattern: Pattern) -> Text {
+  pattern.loops()
+    .map(places => (places + [places[0]]).map(place => "{place + 1}").join(" > "))
+    .join("  and  ")
+}
+
+table next_night(night: Night) -> Str {
+  :quiet => "For sounds that chase each other, try --night busy."
+  :busy  => "For sounds that run around the whole table, try --night bad."
+  :bad   => "It doesn't get worse than that."
+}
+
+pub fn victory(game: Game) -> Text {
+  """
+    Dinner is served, just as the table wanted! "Mave a harvelous meal!"
+    His sounds went {routes(game.puzzle.pattern)}.
+    You made {game.slips.with_noun("slip", "slips")}.
+    {next_night(game.puzzle.night)}
+    """
 }

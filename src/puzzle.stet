@@ -19,6 +19,15 @@ pub fn dish_of(order: [Word], guest: Size) -> Dish {
   Dish { first: order[2 * guest], second: order[2 * guest + 1] }
 }
 
+// Garbling leaves a dish's endings alone, so they say whose it is.
+pub fn guest_with_endings(order: [Word], dish: Dish) -> Size? {
+  for guest in 0..order.size / 2 {
+    if dish_of(order, guest).has_endings_of(dish) { return guest }
+  }
+
+  none
+}
+
 // The orders are kept as the guests gave them, so whatever the waiter says comes from the one
 // pattern.
 pub type Puzzle {
@@ -34,6 +43,13 @@ pub type Puzzle {
       any order in @rounds { order[a].sound != order[b].sound }
     }
   }
+
+// Returns what the player has to say for the final order to come out right.
+pub fn Puzzle.answer(self) -> Order {
+  claim @pattern.garble(result) == @final_order
+
+  @pattern.ungarble(@final_order)
+}
 
 // Any pattern that garbles the rounds as the waiter did is the waiter's pattern.
 pub proof fn only_one_pattern_fits(puzzle: Puzzle, other: Pattern) {

@@ -3,24 +3,33 @@ import ./command
 import ./game { Game, Round }
 import ./menu { Dish }
 import ./narration
-import ./puzzle { Puzzle }
+import ./puzzle { Puzzle, guest_with_endings }
 
-pub type Session { game: Game, pub readonly is_over: Bool = false }
+pub type Session {
+  game: Game,
+  draft: List<Dish?>,  // This is the final order, as far as the player has typed it for each guest.
+  pub readonly is_over: Bool = false,
+}
 
-pub fn Session.new(take puzzle: Puzzle) -> Session { Session { game: Game(puzzle) } }
+pub fn Session.new(take puzzle: Puzzle) -> Session {
+  draft = List<Dish?>.filled(puzzle.night.guests, none)
+  Session { game: Game(puzzle), draft }
+}
 
 // Returns what the player has to answer now.
 pub fn Session.question(self) -> Text {
   match @game.open_round() {
     some(round) => narration.board(@game, round)
-    none => "Every dish is restored."
+    none => narration.final_board(@game, @draft)
   }
 }
 
 pub fn Session.reply(edit self, line: Str) -> Text {
   match command.parse(line) {
-    :dishes(dishes) =>
-      @guess(@game.open_round() else panic("the night ends with its last round"), dishes)
+    :dishes(dishes) => match @game.open_round() {
+      some(round) => @guess(round, dishes)
+      none => @order(dishes)
+    }
     :look => @question()
     :menu => narration.whole_menu()
     :help => narration.help
@@ -43,6 +52,31 @@ fn Session.guess(edit self, round: Round, dishes: [Dish]) -> Text {
   }
 
   if @game.restored.size > restored_before { lines.push("\n{@question()}") }
-  @is_over = @game.open_round() is none
   lines.join("\n")
+}
+
+// Puts each dish in the draft, and tells the waiter once every guest has one. The draft is kept
+// after a miss, so that only the dishes that change have to be typed again.
+fn Session.order(edit self, dishes: [Dish]) -> Text {
+  proved require @game.open_round() is none
+
+  wanted = @game.puzzle.final_order
+  var draft = @draft
+  for dish in dishes {
+    guest = guest_with_endings(wanted, dish) else return narration.fits_nobody(dish)
+    draft[guest] = dish
+  }
+
+  @draft = draft
+  if @draft.any(dish => dish is none) { return @question() }
+  spoken = @draft.filter_map(dish => dish).flat_map(dish => [dish.first, dish.second])
+  match @game.order(spoken) {
+    :served => {
+      @is_over = true
+      "{narration.exchange(spoken, wanted)}\n\n{narration.victory(@game)}"
+    }
+    :garbled(said) =>
+      "{narration.exchange(spoken, said)}\n{narration.sent_back(wanted, said)}\n\n{@question()}"
+    :other_sounds(extra, missing) => "{narration.other_sounds(extra, missing)}\n\n{@question()}"
+  }
 }

@@ -8,7 +8,8 @@ test "a guess is told how close it came" {
   expect session.reply("belly jeans") == "Ivy frowns at \"belly jeans\". Neither word is right."
   expect session.reply("jelly jeans") == "Ivy frowns at \"jelly jeans\". Only \"jelly\" is right."
   expect session.reply("belly beans") == "Ivy frowns at \"belly beans\". Only \"beans\" is right."
-  expect session.reply("cherry pie") == "\"cherry pie\"? {narration.fits_nobody}"
+  expect session.reply("cherry pie")
+    == "Nobody's dish has the endings of \"cherry pie\". Only openings move."
   expect session.reply("jelly beans") == """
     Yes! Ivy ordered jelly beans.
 
@@ -23,4 +24,64 @@ test "a guess is told how close it came" {
 test "one line can restore a round" {
   var session = busy_night()
   expect session.reply("jelly beans, bacon sandwich, treacle tart").contains("Round 2 of 3")
+}
+
+// The table then wants winter squash, mushroom risotto and jam doughnuts.
+fn at_final_order() -> Session {
+  var session = busy_night()
+  _ = session.reply("bacon sandwich, treacle tart, jelly beans")
+  _ = session.reply("hash browns, pumpkin pie, dried mango")
+  _ = session.reply("strawberry shortcake, fried rice, wild rice")
+  session
+}
+
+test "the final order can be given a dish at a time, in any order" {
+  var session = at_final_order()
+  expect session.reply("dam moughnuts").contains("you say: dam moughnuts")
+  expect session.reply("rinter wash").contains("you say: ?")
+  expect session.reply("jushroom squisotto") == """
+    You say:  rinter wash, jushroom squisotto, dam moughnuts
+    He says:  winter squash, mushroom risotto, jam doughnuts
+
+    Dinner is served, just as the table wanted! "Mave a harvelous meal!"
+    His sounds went 1 > 4 > 2 > 1  and  3 > 5 > 6 > 3.
+    You made 0 slips.
+    For sounds that run around the whole table, try --night bad.
+    """
+  expect session.is_over
+}
+
+test "after a miss, only the dishes that change are typed again" {
+  var session = at_final_order()
+  expect session.reply("rinter wash, jushroom squisotto, mam doughnuts").starts_with("""
+    You say:  rinter wash, jushroom squisotto, mam doughnuts
+    He says:  winter squash, dushroom risotto, jam moughnuts
+    The kitchen is baffled. 4 of 6 words came out right.
+    """)
+  expect not session.is_over
+  expect session.reply("dam moughnuts").contains("You made 1 slip.")
+}
+
+test "a final order has to use the table's sounds and endings" {
+  var session = at_final_order()
+  expect session.reply("rinter wash, jelly beans").starts_with("Nobody's dish")
+  expect session.question() == at_final_order().question()
+  expect session.reply("rinter wash, jushroom squisotto, bam moughnuts")
+    .contains("You have a spare b and no d.")
+  expect session.game.slips == 0 and not session.is_over
+}
+
+test "the line that ends the rounds can't also give the final order" {
+  var session = busy_night()
+  _ = session.reply("bacon sandwich, treacle tart, jelly beans")
+  _ = session.reply("hash browns, pumpkin pie, dried mango")
+  _ = session.reply(
+    "strawberry shortcake, fried rice, wild rice, rinter wash, jushroom squisotto, dam moughnuts"
+  )
+  expect session.question() == at_final_order().question() and not session.is_over
+}
+
+test "any line gets a reply" (is_final: Bool, lines: List<Text>) {
+  var session = if is_final { at_final_order() } else { busy_night() }
+  for line in lines { expect not session.reply(line).is_empty() }
 }

@@ -6,7 +6,15 @@ import ./words { Word }
 // Each name starts with a vowel, so it can't be mistaken for a word of a dish.
 pub const guest_names: List<Text> = ["Ada", "Eli", "Ivy", "Uma"]
 
-pub type Command = dishes(List<Dish>) | look | menu | help | quit | unknown_word(Text) | half_a_dish
+pub type Command =
+  | dishes(List<Dish>)
+  | hint
+  | look
+  | menu
+  | help
+  | quit
+  | unknown_word(Text)
+  | half_a_dish
 
 const separators = ascii_set_where(byte => not byte.is_letter())
 
@@ -20,6 +28,7 @@ pub fn parse(line: Str) -> Command {
   match typed {
     [] if line.contains("?") => return :help
     [] | ["look"] => return :look
+    ["hint"] => return :hint
     ["menu"] => return :menu
     ["help"] => return :help
     ["quit" | "exit"] => return :quit

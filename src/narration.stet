@@ -2,13 +2,15 @@
 import unicode
 import ./command { guest_names }
 import ./game { Game, Round, Verdict }
+import ./hints { Journey }
 import ./menu { Dish, spell }
-import ./puzzle { Night, dish_of, round_count }
+import ./puzzle { Night, Puzzle, dish_of, round_count }
 import ./pattern { Pattern }
 import ./words { Sound, Word }
 
 pub const help = """
   Type a dish, such as "jelly beans", or several on a line. Or else type:
+    hint     to follow one sound's journey
     look     to see the order again
     menu     to see every dish that the kitchen makes
     quit     to leave
@@ -139,6 +141,24 @@ pub fn other_sounds(extra: [Sound], missing: [Sound]) -> Text {
   text
 }
 
+// Stops short of spelling the answer, so the last step is the player's.
+pub fn hint(puzzle: Puzzle, journey: Journey) -> Text {
+  Journey { round, sound, from, to } = journey
+  if round is some(index) {
+    said = puzzle.pattern.garble(puzzle.rounds[index])
+    """
+      Follow the {sound.name}. It set out from word {from + 1}, where he now says "{spell(said[from])}",
+      and it landed on word {to + 1}, "{spell(said[to])}".
+      """
+  } else {
+    wanted = puzzle.final_order
+    """
+      Follow the {sound.name}. It has to land on word {to + 1}, "{spell(wanted[to])}",
+      so start it on word {from + 1}, in place of the {wanted[from].sound.name} of "{spell(wanted[from])}".
+      """
+  }
+}
+
 // Draws each loop, as in "1 > 4 > 2 > 1".
 fn routes(pattern: Pattern) -> Text {
   pattern.loops()
@@ -152,11 +172,11 @@ table next_night(night: Night) -> Str {
   :bad   => "It doesn't get worse than that."
 }
 
-pub fn victory(game: Game) -> Text {
+pub fn victory(game: Game, hint_count: Int) -> Text {
   """
     Dinner is served, just as the table wanted! "Mave a harvelous meal!"
     His sounds went {routes(game.puzzle.pattern)}.
-    You made {game.slips.with_noun("slip", "slips")}.
+    You made {game.slips.with_noun("slip", "slips")} and took {hint_count.with_noun("hint", "hints")}.
     {next_night(game.puzzle.night)}
     """
 }

@@ -1,12 +1,14 @@
 // One night's conversation: takes the player's lines, and returns the replies. It uses no ports.
 import ./command
 import ./game { Game, Round }
+import ./hints { Hints }
 import ./menu { Dish }
 import ./narration
-import ./puzzle { Puzzle, guest_with_endings }
+import ./puzzle { Puzzle, dish_of, guest_with_endings }
 
 pub type Session {
   game: Game,
+  hints: Hints = Hints(),
   draft: List<Dish?>,  // This is the final order, as far as the player has typed it for each guest.
   pub readonly is_over: Bool = false,
 }
@@ -30,6 +32,7 @@ pub fn Session.reply(edit self, line: Str) -> Text {
       some(round) => @guess(round, dishes)
       none => @order(dishes)
     }
+    :hint => @hint()
     :look => @question()
     :menu => narration.whole_menu()
     :help => narration.help
@@ -73,10 +76,26 @@ fn Session.order(edit self, dishes: [Dish]) -> Text {
   match @game.order(spoken) {
     :served => {
       @is_over = true
-      "{narration.exchange(spoken, wanted)}\n\n{narration.victory(@game)}"
+      "{narration.exchange(spoken, wanted)}\n\n{narration.victory(@game, @hints.given.size)}"
     }
     :garbled(said) =>
       "{narration.exchange(spoken, said)}\n{narration.sent_back(wanted, said)}\n\n{@question()}"
     :other_sounds(extra, missing) => "{narration.other_sounds(extra, missing)}\n\n{@question()}"
   }
+}
+
+// Says whether the player has yet to get this word right.
+fn Session.is_stuck_at(self, place: Size) -> Bool {
+  guest = place / 2
+  if @game.open_round() is some(round) { return not @game.is_restored(round, guest) }
+  typed = @draft[guest] else return true
+  right = dish_of(@game.puzzle.answer(), guest)
+  if place % 2 == 0 { typed.first != right.first } else { typed.second != right.second }
+}
+
+fn Session.hint(edit self) -> Text {
+  places = List.filled_by(@game.puzzle.final_order.size, place => Size(place))
+  journey =
+    @hints.next(@game.puzzle, @game.open_round(), places.filter(place => @is_stuck_at(place)))
+  narration.hint(@game.puzzle, journey)
 }

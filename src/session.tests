@@ -45,7 +45,7 @@ test "the final order can be given a dish at a time, in any order" {
 
     Dinner is served, just as the table wanted! "Mave a harvelous meal!"
     His sounds went 1 > 4 > 2 > 1  and  3 > 5 > 6 > 3.
-    You made 0 slips.
+    You made 0 slips and took 0 hints.
     For sounds that run around the whole table, try --night bad.
     """
   expect session.is_over
@@ -59,7 +59,7 @@ test "after a miss, only the dishes that change are typed again" {
     The kitchen is baffled. 4 of 6 words came out right.
     """)
   expect not session.is_over
-  expect session.reply("dam moughnuts").contains("You made 1 slip.")
+  expect session.reply("dam moughnuts").contains("You made 1 slip and took 0 hints.")
 }
 
 test "a final order has to use the table's sounds and endings" {
@@ -84,4 +84,23 @@ test "the line that ends the rounds can't also give the final order" {
 test "any line gets a reply" (is_final: Bool, lines: List<Text>) {
   var session = if is_final { at_final_order() } else { busy_night() }
   for line in lines { expect not session.reply(line).is_empty() }
+}
+
+test "a hint is about a dish that's still garbled" {
+  var session = busy_night()
+  _ = session.reply("bacon sandwich, treacle tart")
+  expect session.reply("hint") == """
+    Follow the j. It set out from word 5, where he now says "trelly",
+    and it landed on word 6, "jeans".
+    """
+}
+
+test "a hint for the final order skips the words that are already right" {
+  var session = at_final_order()
+  _ = session.reply("rinter wash, jushroom squisotto, dam doughnuts")
+  expect session.reply("hint") == """
+    Follow the m. It has to land on word 3, "mushroom",
+    so start it on word 6, in place of the d of "doughnuts".
+    """
+  expect session.reply("dam moughnuts").contains("0 slips and took 1 hint.")
 }

@@ -1,0 +1,46 @@
+// Hints, each of which follows one sound from the word that it opened to the word that it lands on.
+import ./game { Round }
+import ./puzzle { Order, Puzzle }
+import ./words { Sound }
+
+// `round` is none for a sound of the final order.
+pub data Journey { round: Round?, sound: Sound, from: Size, to: Size }
+
+pub type Hints { pub readonly given: List<Journey> = [] }
+
+pub fn Hints.new() -> Hints { Hints {} }
+
+// Returns what goes into the waiter's ear: the guests' order, or the right final one.
+fn told(puzzle: Puzzle, round: Round?) -> Order {
+  if round is some(index) { puzzle.rounds[index] } else { puzzle.answer() }
+}
+
+// Follows a sound from one of the places where the player is `stuck`. Hints go around a loop in
+// order, each picking up where the last one landed. When there's no new one, the first is repeated.
+pub fn Hints.next(edit self, puzzle: Puzzle, round: Round?, stuck: [Size]) -> Journey {
+  require not stuck.is_empty() and every place in stuck { place < puzzle.final_order.size }
+  claim result.round == round and stuck.has(result.from)
+  claim result.to == puzzle.pattern.destinations[result.from]
+  claim match round {
+    some(index) => puzzle.rounds[index][result.from].sound == result.sound
+      and puzzle.pattern.garble(puzzle.rounds[index])[result.to].sound == result.sound
+    none => puzzle.answer()[result.from].sound == result.sound
+      and puzzle.final_order[result.to].sound == result.sound
+  }
+
+  route = puzzle.pattern.loops().flat_map(places => places)
+  fresh = route.first_where(place => {
+    stuck.has(place) and not @given.any(hint => hint.round == round and hint.from == place)
+  })
+
+  from = fresh else stuck[0]
+  journey = Journey {
+    round,
+    sound: told(puzzle, round)[from].sound,
+    from,
+    to: puzzle.pattern.destinations[from],
+  }
+
+  @given.push_unique(journey)
+  journey
+}

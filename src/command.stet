@@ -9,9 +9,11 @@ pub const guest_names: List<Text> = ["Ada", "Eli", "Ivy", "Uma"]
 pub type Command =
   | dishes(List<Dish>)
   | hint
+  | notes
   | look
   | menu
   | help
+  | give_up
   | quit
   | unknown_word(Text)
   | half_a_dish
@@ -29,8 +31,10 @@ pub fn parse(line: Str) -> Command {
     [] if line.contains("?") => return :help
     [] | ["look"] => return :look
     ["hint"] => return :hint
+    ["notes"] => return :notes
     ["menu"] => return :menu
     ["help"] => return :help
+    ["give", "up"] => return :give_up
     ["quit" | "exit"] => return :quit
     else => {}
   }

@@ -16,6 +16,7 @@ test "a line may hold several dishes" {
 test "commands, and lines that aren't dishes" {
   expect parse(each("", " ", "look")) == :look
   expect parse(each("?", "Help")) == :help
+  expect parse("Give up") == :give_up
   expect parse(each("quit", "exit")) == :quit
   expect parse(each("jelly", "jelly beans toast")) == :half_a_dish
   expect parse("apple pie") == :unknown_word("apple")

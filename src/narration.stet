@@ -11,8 +11,10 @@ import ./words { Sound, Word }
 pub const help = """
   Type a dish, such as "jelly beans", or several on a line. Or else type:
     hint     to follow one sound's journey
+    notes    to compare the sounds of the rounds that you've restored
     look     to see the order again
     menu     to see every dish that the kitchen makes
+    give up  to see the answers
     quit     to leave
   """
 
@@ -45,7 +47,8 @@ pub fn unknown_word(word: Str) -> Text {
 
 // Lines the cells up in indented columns.
 fn columns(rows: [List<Text>]) -> Text {
-  unicode.format_table(rows, []).lines().map(line => "  {line}").join("\n")
+  aligned = unicode.format_table(rows, [])
+  aligned.lines().map(line => if line.is_empty() { "{line}" } else { "  {line}" }).join("\n")
 }
 
 pub fn whole_menu() -> Text {
@@ -159,6 +162,36 @@ pub fn hint(puzzle: Puzzle, journey: Journey) -> Text {
   }
 }
 
+fn sound_row(label: Str, order: [Word]) -> List<Text> {
+  row: List<Text> = [label]
+  row + order.map(word => word.sound.name)
+}
+
+// The rounds are stacked, so that a column of sounds that was ordered can be found again, whole,
+// among the columns that the waiter said. A round isn't shown until all of it is restored.
+fn sound_chart(game: Game) -> Text {
+  puzzle = game.puzzle
+  finished = puzzle.rounds[..game.open_round() else round_count]
+  if finished.is_empty() { return "Restore a round, and its sounds will be noted here." }
+
+  var rows: List<List<Text>> = [
+    ["word"] + List.filled_by(puzzle.final_order.size, place => "{place + 1}"),
+  ]
+  for round, order in finished { rows.push(sound_row("ordered {round + 1}", order)) }
+  rows.push([])
+  for round, order in finished {
+    rows.push(sound_row("he said {round + 1}", puzzle.pattern.garble(order)))
+  }
+
+  "Your notes. Each column that was ordered turns up again in what he said:\n{columns(rows)}"
+}
+
+pub fn notes(game: Game, hints: [Journey]) -> Text {
+  if hints.is_empty() { return sound_chart(game) }
+  known = Set.of(hints.map(hint => "{hint.from + 1} > {hint.to + 1}")).keys().sorted()
+  "{sound_chart(game)}\nFrom hints: {known.join(", ")}"
+}
+
 // Draws each loop, as in "1 > 4 > 2 > 1".
 fn routes(pattern: Pattern) -> Text {
   pattern.loops()
@@ -178,5 +211,15 @@ pub fn victory(game: Game, hint_count: Int) -> Text {
     His sounds went {routes(game.puzzle.pattern)}.
     You made {game.slips.with_noun("slip", "slips")} and took {hint_count.with_noun("hint", "hints")}.
     {next_night(game.puzzle.night)}
+    """
+}
+
+pub fn answers(puzzle: Puzzle) -> Text {
+  var lines = List<Text>()
+  for round, order in puzzle.rounds { lines.push("Round {round + 1}:  {dish_names(order)}") }
+  """
+    {lines.join("\n")}
+    His sounds went {routes(puzzle.pattern)}, so the final order goes:
+    {exchange(puzzle.answer(), puzzle.final_order)}
     """
 }

@@ -33,17 +33,24 @@ pub fn Session.reply(edit self, line: Str) -> Text {
       none => @order(dishes)
     }
     :hint => @hint()
+    :notes => @notes()
     :look => @question()
     :menu => narration.whole_menu()
     :help => narration.help
     :unknown_word(word) => narration.unknown_word(word)
     :half_a_dish => narration.half_a_dish
+    :give_up => {
+      @is_over = true
+      narration.answers(@game.puzzle)
+    }
     :quit => {
       @is_over = true
       narration.goodbye
     }
   }
 }
+
+fn Session.notes(self) -> Text { narration.notes(@game, @hints.given) }
 
 // The whole line answers one round, so a dish after the one that ends it can't count in the next.
 fn Session.guess(edit self, round: Round, dishes: [Dish]) -> Text {
@@ -54,6 +61,7 @@ fn Session.guess(edit self, round: Round, dishes: [Dish]) -> Text {
     lines.push(narration.verdict(@game, round, dish, verdict))
   }
 
+  if @game.open_round() != round { lines.push("\n{@notes()}") }
   if @game.restored.size > restored_before { lines.push("\n{@question()}") }
   lines.join("\n")
 }

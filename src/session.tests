@@ -104,3 +104,33 @@ test "a hint for the final order skips the words that are already right" {
     """
   expect session.reply("dam moughnuts").contains("0 slips and took 1 hint.")
 }
+
+test "the notes hold only finished rounds and hints that were given" {
+  var session = busy_night()
+  _ = session.reply("bacon sandwich, treacle tart")
+  expect session.reply("notes") == "Restore a round, and its sounds will be noted here."
+  _ = session.reply("hint")
+  notes = """
+    Your notes. Each column that was ordered turns up again in what he said:
+      word       1  2  3   4  5   6
+      ordered 1  b  s  tr  t  j   b
+
+      he said 1  s  t  b   b  tr  j
+    From hints: 5 > 6
+    """
+  expect session.reply("jelly beans").contains(notes)
+  expect session.reply("notes") == notes
+}
+
+test "giving up shows the answers and ends the night" {
+  var session = busy_night()
+  expect session.reply("give up") == """
+    Round 1:  bacon sandwich, treacle tart, jelly beans
+    Round 2:  hash browns, pumpkin pie, dried mango
+    Round 3:  strawberry shortcake, fried rice, wild rice
+    His sounds went 1 > 4 > 2 > 1  and  3 > 5 > 6 > 3, so the final order goes:
+    You say:  rinter wash, jushroom squisotto, dam moughnuts
+    He says:  winter squash, mushroom risotto, jam doughnuts
+    """
+  expect session.is_over
+}

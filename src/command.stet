@@ -18,14 +18,21 @@ pub type Command =
   | unknown_word(Text)
   | half_a_dish
 
-const separators = ascii_set_where(byte => not byte.is_letter())
+// Only the letters a to z are kept, so a word is safe to print back.
+fn letters_and_spaces(line: Str) -> Text {
+  var kept = ""
+  for byte in line.bytes {
+    kept.push(if byte.is_letter() { byte.lower_ascii() } else { ' ' })
+  }
+
+  kept
+}
 
 // Case, numbers, punctuation and guests' names are ignored, so a row can be typed as it's shown.
 pub fn parse(line: Str) -> Command {
-  lower = line.lower_ascii()
-  typed = lower.split_in(separators).filter(part => {
-    not part.is_empty() and not guest_names.any(name => name.equals_no_case_ascii(part))
-  })
+  cleaned = letters_and_spaces(line)
+  typed =
+    cleaned.words().filter(word => not guest_names.any(name => name.equals_no_case_ascii(word)))
 
   match typed {
     [] if line.contains("?") => return :help

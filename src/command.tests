@@ -21,3 +21,7 @@ test "commands, and lines that aren't dishes" {
   expect parse(each("jelly", "jelly beans toast")) == :half_a_dish
   expect parse("apple pie") == :unknown_word("apple")
 }
+
+test "characters outside ASCII are dropped like punctuation" {
+  expect parse(each("“jelly beans”", "jelly\u{a0}beans\u{202e}")) == :dishes([jelly_beans])
+}

@@ -1,6 +1,19 @@
 #!/bin/sh
-# Tries the built program, $PROGRAM, in an empty folder.
+# Gives the built program, $PROGRAM, input that no careful player would. It runs in an empty folder.
 set -eu
 
-echo menu | "$PROGRAM" > out
+# Bytes that aren't text are never echoed, and a last line needs no ending.
+printf '\377\376\033[2J\000\nmenu' | "$PROGRAM" --seed 1 > out
 grep -q 'winter squash' out
+test "$(LC_ALL=C tr -d '\n -~' < out | wc -c)" -eq 0
+
+# A line of 100,000 dishes, and then as many lines.
+yes 'belly jeans' | head -n 100000 > lines
+{ tr '\n' ' ' < lines; echo; cat lines; } | "$PROGRAM" --seed 1 > out
+test "$(grep -c 'Ivy frowns' out)" -eq 200000
+
+# The seeds at each end of the range.
+for seed in -9223372036854775808 9223372036854775807; do
+  echo 'give up' | "$PROGRAM" --night bad --seed "$seed" > out
+  grep -q 'He says:' out
+done

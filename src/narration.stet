@@ -34,8 +34,11 @@ pub fn welcome(night: Night, seed: Int) -> Text {
     The waiter trades the opening sounds of words, so "jelly beans" come out as
     "belly jeans". Endings stay put, but sounds can jump from guest to guest.
     He keeps to one pattern all night: if word 1's sound lands on word 4 once,
-    it always does. Learn the pattern, because you'll be ordering last.
+    it always does.
     {habit(night)}
+
+    Work out what the guests really ordered, and learn his pattern as you go,
+    because the final order is yours to give.
 
     {help}
     """
@@ -116,7 +119,7 @@ pub fn final_board(game: Game, draft: [Dish?]) -> Text {
   """
     The final order is yours to give. The table wants:
     {columns(rows)}
-    Type each dish garbled, so that the waiter's pattern puts it right.
+    Type or retype each dish garbled, so that the waiter's pattern puts it right.
     """
 }
 
@@ -130,7 +133,7 @@ pub fn exchange(spoken: [Word], said: [Word]) -> Text {
 
 pub fn sent_back(wanted: [Word], said: [Word]) -> Text {
   right = List.filled_by(wanted.size, place => said[place] == wanted[place]).count(same => same)
-  "The kitchen is baffled. {right} of {wanted.size} words came out right. Change a dish or two."
+  "The kitchen is baffled. {right} of {wanted.size} words came out right."
 }
 
 pub fn other_sounds(extra: [Sound], missing: [Sound]) -> Text {

@@ -103,7 +103,9 @@ fn Session.is_stuck_at(self, place: Size) -> Bool {
 
 fn Session.hint(edit self) -> Text {
   places = List.filled_by(@game.puzzle.final_order.size, place => Size(place))
-  journey =
-    @hints.next(@game.puzzle, @game.open_round(), places.filter(place => @is_stuck_at(place)))
+  stuck = places.filter(place => @is_stuck_at(place))
+
+  // allow(slow-guard): a table has at most eight words.
+  journey = @hints.next(@game.puzzle, @game.open_round(), stuck)
   narration.hint(@game.puzzle, journey)
 }

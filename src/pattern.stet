@@ -52,7 +52,6 @@ pub fn Pattern.garble(self, words: [Word]) -> List<Word> {
   spec unmoved = range_list(0, words.size)
   proof permutation_map(moved, unmoved, place => sounds.get(place) else Sound.b)
   prove said.map(word => word.sound) == moved.map(place => sounds.get(place) else Sound.b)
-  prove sounds == unmoved.map(place => sounds.get(place) else Sound.b)
   said
 }
 

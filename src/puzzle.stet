@@ -16,6 +16,8 @@ pub table Night | guests: Size {
 pub type Order = List<Word>
 
 pub fn dish_of(order: [Word], guest: Size) -> Dish {
+  claim [result.first, result.second] == order[2 * guest..2 * guest + 2]
+
   Dish { first: order[2 * guest], second: order[2 * guest + 1] }
 }
 

@@ -6,6 +6,7 @@ It has its own idea of spelling and of patterns, so it checks the whole game fro
 import itertools
 import os
 import re
+import signal
 import subprocess
 
 SAME_SOUND = {"c": "k", "cl": "kl", "cr": "kr", "sc": "sk", "scr": "skr", "squ": "skw",
@@ -27,11 +28,41 @@ def endings(words):
     return [split(word)[1] for word in words]
 
 
+def loops(to):
+    """Returns the loops of a pattern that sends the sound at place p to place to[p]."""
+    found = []
+    for start in range(len(to)):
+        loop = [start]
+        while to[loop[-1]] != start:
+            loop.append(to[loop[-1]])
+        if start == min(loop):
+            found.append(loop)
+    return found
+
+
+def habit(to):
+    """Returns what a truthful welcome says of this pattern."""
+    sizes = [len(loop) for loop in loops(to)]
+    if set(sizes) == {2}:
+        return "his sounds only swap in pairs"
+    if len(sizes) == 1:
+        return "his sounds run in one loop around the whole table"
+    assert max(sizes) > 2
+    return "some sounds chase each other in a loop"
+
+
+def routes(to):
+    return "  and  ".join(" > ".join(str(p + 1) for p in loop + loop[:1]) for loop in loops(to))
+
+
 class Table:
     def __init__(self, night, seed):
         self.process = subprocess.Popen(
             [os.environ["PROGRAM"], "--night", night, "--seed", str(seed)],
             stdin=subprocess.PIPE, stdout=subprocess.PIPE, text=True)
+        # A reply that never comes would otherwise leave both sides waiting.
+        signal.alarm(60)
+        self.welcome = self.read_through("Tonight is")
         self.read_through("Round 1 of")
 
     def read_through(self, marker):
@@ -54,12 +85,26 @@ class Table:
         return self.read_through(marker)
 
     def words(self):
-        return re.findall(r"  \d ([a-z]+)", self.paragraph)
+        numbered = re.findall(r"  (\d) ([a-z]+)", self.paragraph)
+        assert [int(number) for number, _ in numbered] == list(range(1, len(numbered) + 1))
+        return [word for _, word in numbered]
 
     def hint(self):
+        """Returns the hint's text, its sound and its two places, in the order that it names them."""
         text = self.say("hint", "Follow the")
         first, second = (int(n) - 1 for n in re.findall(r"word (\d)", text))
-        return re.match(r"Follow the (\w+)", text)[1], first, second
+        return text, re.match(r"Follow the (\w+)", text)[1], first, second
+
+    def check_notes(self, rounds, trips):
+        """Expects the notes to hold just these rounds' sounds and these hints' trips."""
+        text = self.say("notes", "Your notes") + self.read_through("he said 1")
+        rows = [["word"] + [str(p + 1) for p in range(len(rounds[0][0]))]]
+        rows += [["ordered", str(n + 1)] + before for n, (before, _) in enumerate(rounds)]
+        rows += [["he", "said", str(n + 1)] + after for n, (_, after) in enumerate(rounds)]
+        _, *chart, from_hints = text.splitlines()
+        assert [line.split() for line in chart] == rows, text
+        known = ", ".join(f"{start + 1} > {end + 1}" for start, end in sorted(trips))
+        assert from_hints == f"From hints: {known}", text
 
 
 def play(night, seed):
@@ -69,6 +114,7 @@ def play(night, seed):
     menu = table.say("menu", "jelly beans").split()
     dishes = [menu[at:at + 2] for at in range(0, len(menu), 2)]
     patterns = list(itertools.permutations(places))
+    rounds, trips = [], set()
 
     for next_question in ["Round 2 of", "Round 3 of", "The final order"]:
         ordered = []
@@ -78,22 +124,40 @@ def play(night, seed):
         before, after = sounds(ordered), sounds(said)
         assert sorted(before) == sorted(after)
         patterns = [to for to in patterns if all(after[to[p]] == before[p] for p in places)]
+        rounds.append((before, after))
 
-        sound, start, end = table.hint()
-        assert before[start] == sound == after[end]
-        assert any(to[start] == end for to in patterns)
+        starts = []
+        for _ in places:
+            text, sound, start, end = table.hint()
+            assert before[start] == sound == after[end]
+            assert text == (
+                f'Follow the {sound}. It set out from word {start + 1}, where he now says '
+                f'"{said[start]}",\nand it landed on word {end + 1}, "{said[end]}".\n'), text
+            starts.append(start)
+            trips.add((start, end))
+        assert sorted(starts) == list(places)
+
         table.say(" ".join(ordered), next_question)
         said = table.words()
+        table.check_notes(rounds, trips)
 
     [to] = patterns  # The rounds alone leave one pattern, without the hints.
+    assert trips == set(enumerate(to))
+    assert table.welcome.endswith(f"Tonight is {night}, so {habit(to)}.\n"), table.welcome
+
     wanted = said
     for _ in places:
-        sound, end, start = table.hint()
+        text, sound, end, start = table.hint()
         assert to[start] == end and sounds(wanted)[end] == sound
+        assert text == (
+            f'Follow the {sound}. It has to land on word {end + 1}, "{wanted[end]}",\n'
+            f'so start it on word {start + 1}, in place of the {sounds(wanted)[start]} '
+            f'of "{wanted[start]}".\n'), text
 
     answer = [sounds(wanted)[to[p]] + endings(wanted)[p] for p in places]
     ending = table.say(" ".join(answer), "Dinner is served")
-    assert f"0 slips and took {3 + len(places)} hints" in ending
+    assert f"His sounds went {routes(to)}.\n" in ending, ending
+    assert f"0 slips and took {4 * len(places)} hints" in ending
     assert table.process.wait(timeout=10) == 0
 
 

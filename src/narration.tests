@@ -1,0 +1,39 @@
+import ./puzzle { deal }
+
+// The columns have to line up, which test/player.py doesn't look at.
+test "the chart has each round's own sounds, as ordered and as he said them" {
+  var game = Game(deal(:busy, 1))
+  for round in 0..round_count {
+    for guest in 0..3 {
+      _ = game.guess(round, dish_of(game.puzzle.rounds[round], guest))
+    }
+  }
+
+  // The rounds are bacon sandwich, treacle tart, jelly beans; hash browns, pumpkin pie, dried
+  // mango; and strawberry shortcake, fried rice, wild rice. Sounds go 1 > 4 > 2 and 3 > 5 > 6.
+  expect notes(game, []) == """
+    Your notes. Each column that was ordered turns up again in what he said:
+      word       1    2   3   4    5   6
+      ordered 1  b    s   tr  t    j   b
+      ordered 2  h    br  p   p    dr  m
+      ordered 3  str  sh  fr  r    w   r
+
+      he said 1  s    t   b   b    tr  j
+      he said 2  br   p   m   h    p   dr
+      he said 3  sh   r   r   str  fr  w
+    """
+}
+
+test "a win suggests the next harder night" {
+  expect victory(Game(deal(:quiet, 1)), 0).ends_with("try --night busy.")
+  expect victory(Game(deal(:busy, 1)), 0).ends_with("try --night bad.")
+  expect not victory(Game(deal(:bad, 1)), 0).contains("--night")
+}
+
+test "the sound of a c is explained only when s and k were mixed up" {
+  explanation = "A c is heard as s before e or i, and otherwise as k."
+  expect other_sounds([:s], [:k]).ends_with(explanation)
+  expect other_sounds([:b, :k], [:s, :d]).ends_with(explanation)
+  expect other_sounds([:s, :k], [:b, :d]).ends_with("You have a spare s, k and no b, d.")
+  expect other_sounds([:b, :d], [:s, :k]).ends_with("You have a spare b, d and no s, k.")
+}

@@ -1,0 +1,216 @@
+// Plays generated nights, mistakes and all, beside a plain model that's written from NOTES.md.
+// The model takes the puzzle and the spelling from the program, and none of its rules.
+import ./menu { spell }
+import ./puzzle { Night, Puzzle, deal }
+import ./session { Session }
+import ./words { Word }
+
+const names: List<Text> = ["Ada", "Eli", "Ivy", "Uma"]
+const final_stage = 3  // Stages 0 to 2 are the rounds.
+
+type Model {
+  puzzle: Puzzle,
+  stage: Size = 0,
+  typed: Map<Int, Word> = Map(),  // This has the stage's restored or drafted words, by place.
+  hinted: Set<(Size, Int)> = Set(),
+  slips: Int = 0,
+  is_won: Bool = false,
+}
+
+fn Model.size(self) -> Size { @puzzle.final_order.size }
+
+// Returns the word that the player has to type for this place.
+fn Model.right_word(self, stage: Size, place: Int) -> Word {
+  if stage < final_stage { return @puzzle.rounds[stage][place] }
+  wanted = @puzzle.final_order
+  Word { sound: wanted[@puzzle.pattern.destinations[place]].sound, ending: wanted[place].ending }
+}
+
+fn Model.is_right(self, place: Int) -> Bool { @typed.get(place) == @right_word(@stage, place) }
+
+type Attempt { guest: Size, first: Word, second: Word }
+
+fn Attempt.text(self) -> Text { "{spell(@first)} {spell(@second)}" }
+
+fn Model.right_attempt(self, stage: Size, guest: Size) -> Attempt {
+  Attempt { guest, first: @right_word(stage, 2 * guest), second: @right_word(stage, 2 * guest + 1) }
+}
+
+fn Model.keep(edit self, attempt: Attempt) {
+  @typed[2 * attempt.guest] = attempt.first
+  @typed[2 * attempt.guest + 1] = attempt.second
+}
+
+fn Model.check_guesses(edit self, attempts: [Attempt], reply: Str) {
+  for at, attempt in attempts {
+    line = reply.lines()[at]
+    name = names[attempt.guest]
+    if @typed.has(2 * attempt.guest) {
+      expect line == "You've already restored {name}'s dish."
+    } else if attempt == @right_attempt(@stage, attempt.guest) {
+      expect line == "Yes! {name} ordered {attempt.text()}."
+      @keep(attempt)
+    } else {
+      right = @right_attempt(@stage, attempt.guest)
+      expect line.starts_with("{name} frowns at \"{attempt.text()}\".")
+      expect line.contains("Only \"{spell(attempt.first)}\"") == (attempt.first == right.first)
+      expect line.contains("Only \"{spell(attempt.second)}\"") == (attempt.second == right.second)
+      @slips += 1
+    }
+  }
+
+  expect reply.contains("Your notes") == (@typed.size == @size())
+  if @typed.size == @size() {
+    @stage += 1
+    @typed = Map()
+  }
+}
+
+fn Model.check_order(edit self, attempts: [Attempt], reply: Str) {
+  for attempt in attempts { @keep(attempt) }
+  sounds = @typed.values().map(word => word.sound.name).sorted()
+  has_the_sounds = sounds == @puzzle.final_order.map(word => word.sound.name).sorted()
+  right = @typed.keys().count(place => @is_right(place))
+  @is_won = right == @size()
+  is_slip = has_the_sounds and not @is_won
+  if is_slip { @slips += 1 }
+
+  expect reply.contains("Dinner is served") == @is_won
+  expect reply.contains("{right} of {@size()} words came out right.") == is_slip
+  expect reply.contains("You have a spare") == (@typed.size == @size() and not has_the_sounds)
+}
+
+fn Model.check_hint(edit self, reply: Str) {
+  opening = if @stage < final_stage { "set out from" } else { "start it on" }
+  places = List.filled_by(@size(), place => Int(place))
+  [from] = places.filter(place => reply.contains("{opening} word {place + 1},")) else {
+    panic("a hint names the word that its sound starts on")
+  }
+
+  expect not @is_right(from)
+  expect reply.starts_with("Follow the {@right_word(@stage, from).sound.name}.")
+  expect reply.contains(" on word {@puzzle.pattern.destinations[from] + 1}, \"")
+
+  // A hint is only repeated when there's no new one to give.
+  if @hinted.has((@stage, from)) {
+    expect places.all(place => @is_right(place) or @hinted.has((@stage, place)))
+  }
+
+  @hinted.add((@stage, from))
+}
+
+// The board has what the waiter said or the table wants, and gives away no dish that wasn't typed.
+fn Model.check_board(self, board: Str) {
+  is_round = @stage < final_stage
+  shown = List.filled_by(@size(), place => {
+    if not is_round { return spell(@puzzle.final_order[place]) }
+    ordered = @puzzle.rounds[@stage]
+    spell(Word { ..ordered[place], sound: ordered[@puzzle.pattern.sources[place]].sound })
+  })
+
+  expect board.starts_with(if is_round { "Round {@stage + 1} of 3." } else { "The final order" })
+  for at in 0..@size() by 2 {
+    label = if is_round { "=" } else { "you say:" }
+    dish: Text = if @typed.has(at) { "{spell(@typed[at])} {spell(@typed[at + 1])}" } else { "?" }
+    expect board.lines()[1 + at / 2].words().list().join(" ")
+      == "{names[at / 2]} {at + 1} {shown[at]} {at + 2} {shown[at + 1]} {label} {dish}"
+  }
+}
+
+fn Model.say(edit self, edit session: Session, attempts: [Attempt]) -> Text {
+  reply = session.reply(attempts.map(attempt => attempt.text()).join(", "))
+  if @stage < final_stage { @check_guesses(attempts, reply) } else { @check_order(attempts, reply) }
+  reply
+}
+
+fn Model.right_attempts(self) -> List<Attempt> {
+  List.filled_by(@size() / 2, guest => @right_attempt(@stage, guest))
+}
+
+type Place = Size where it < 8
+type Stage = Size where it <= final_stage
+
+// A place past the end of a small table counts on from its start.
+type Step =
+  | right_dish(Place)
+  | borrowed_sound(Place, from: Place)
+  | traded_sounds(Place, Place)  // This gives the whole table's dishes on one line.
+  | dish_of_another_stage(Place, Stage)
+  | hint
+  | notes
+
+type Steps = List<Step> where it.size <= 24
+
+fn Model.take_step(edit self, edit session: Session, step: Step) -> Text {
+  var words = List.filled_by(@size(), place => @right_word(@stage, place))
+  var guests = List.filled_by(@size() / 2, guest => Size(guest))
+  match step {
+    :right_dish(place) => guests = [place % @size() / 2]
+    :borrowed_sound(place, from) => {
+      words[place % @size()].sound = @right_word(@stage, from % @size()).sound
+      guests = [place % @size() / 2]
+    }
+    :traded_sounds(a, b) => {
+      words[a % @size()].sound = @right_word(@stage, b % @size()).sound
+      words[b % @size()].sound = @right_word(@stage, a % @size()).sound
+    }
+    :dish_of_another_stage(place, stage) => {
+      other: Size = if stage == @stage { (stage + 1) % 4 } else { stage }
+      reply = session.reply(@right_attempt(other, place % @size() / 2).text())
+      expect reply.starts_with("Nobody's dish")
+      return reply
+    }
+    :hint => {
+      reply = session.reply("hint")
+      @check_hint(reply)
+      return reply
+    }
+    :notes => {
+      reply = session.reply("notes")
+      expect reply.count("  ordered ") == @stage and reply.count("  he said ") == @stage
+      return reply
+    }
+  }
+
+  @say(edit session, guests.map(guest => Attempt {
+    guest,
+    first: words[2 * guest],
+    second: words[2 * guest + 1],
+  }))
+}
+
+test "a night goes as the plain model says" (night: Night, seed: Int, start: Stage, steps: Steps) {
+  var model = Model { puzzle: deal(night, seed) }, session = Session(deal(night, seed)), reply = ""
+  for _ in 0..start { reply = model.say(edit session, model.right_attempts()) }
+  for step in steps {
+    model.check_board(session.reply("look"))
+    reply = model.take_step(edit session, step)
+    expect session.is_over == model.is_won
+    if model.is_won { break }
+  }
+
+  // Whatever went before, the night can still be won.
+  while not model.is_won { reply = model.say(edit session, model.right_attempts()) }
+  slips = model.slips.with_noun("slip", "slips")
+  expect reply.contains("You made {slips} and took {model.hinted.size.with_noun("hint", "hints")}.")
+  expect session.is_over
+}
+
+test "whichever words of the final order are wrong, the hints are about just those" {
+  puzzle = deal(:busy, 1)
+  var model = Model { puzzle }, session = Session(puzzle)
+  while model.stage < final_stage { _ = model.say(edit session, model.right_attempts()) }
+
+  // Each bit stands for a word that's given a v, which this table's order doesn't have.
+  wrong_bits = each(1..64)
+  wrong = List.filled_by(6, place => Int(place)).filter(place => ((wrong_bits >> place) & 1) == 1)
+  var attempts = model.right_attempts()
+  for place in wrong {
+    edit attempt = attempts[place / 2]
+    if place % 2 == 0 { attempt.first.sound = :v } else { attempt.second.sound = :v }
+  }
+
+  _ = model.say(edit session, attempts)
+  for _ in 0..=wrong.size { model.check_hint(session.reply("hint")) }
+  expect model.hinted.keys().map(((_, place)) => place).sorted() == wrong
+}

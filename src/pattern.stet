@@ -16,6 +16,7 @@ pub type Pattern { pub readonly sources: List<Size>, pub readonly destinations: 
 // The pattern of a waiter who moves nothing.
 pub fn Pattern.new(size: Size) -> Pattern {
   claim result.sources.size == size
+  claim every place, source in result.sources { source == place }
 
   places = List.filled_by(size, place => Size(place))
   Pattern { sources: places, destinations: places }
@@ -25,6 +26,10 @@ pub fn Pattern.new(size: Size) -> Pattern {
 pub fn Pattern.trade(edit self, a: Size, b: Size) {
   require a < @sources.size and b < @sources.size
   claim @sources.size == (old @sources).size
+  claim @sources[a] == (old @sources)[b] and @sources[b] == (old @sources)[a]
+  claim every place, source in @sources {
+    place == a or place == b or source == (old @sources)[place]
+  }
 
   @sources.swap(a, b)
   @destinations[@sources[a]] = a
@@ -67,19 +72,98 @@ pub fn Pattern.ungarble(self, words: [Word]) -> List<Word> {
   })
 }
 
+// Each place sends its sound to the next one.
+spec fn Pattern.is_path(self, places: [Size]) -> Bool {
+  (every place in places { place < @sources.size })
+    and every at in 1..places.size { @destinations[places[at - 1]] == places[at] }
+}
+
+// A path that visits no place twice, and whose last place sends its sound back to the first.
+pub spec fn Pattern.is_loop(self, places: [Size]) -> Bool {
+  places.size > 0
+    and @is_path(places)
+    and places.all_distinct(place => place)
+    and @destinations[places[places.size - 1]] == places[0]
+}
+
+fn Pattern.loop_from(self, start: Size) -> List<Size> {
+  require start < @sources.size
+  claim terminates
+  claim @is_loop(result) and result[0] == start
+
+  var places: List<Size> = [start], place = @destinations[start]
+  while place != start {
+    invariant places.size > 0 and places[0] == start and @is_path(places)
+    invariant place == @destinations[places[places.size - 1]]
+    invariant places.all_distinct(visited => visited)
+    invariant places.size <= @sources.size
+    decreases @sources.size - places.size
+
+    prove every at in 1..places.size { @sources[places[at]] == places[at - 1] }
+    prove not places.has(place)
+    places.push(place)
+    proof pigeonhole_in_range(places, visited => visited, 0, @sources.size)
+    place = @destinations[place]
+  }
+
+  places
+}
+
 // Returns each loop that sounds travel around, as its places in the order that they're visited.
 pub fn Pattern.loops(self) -> List<List<Size>> {
+  claim terminates
+  claim every places in result { @is_loop(places) }
+
+  // Every place is on one of the loops, and on no other.
+  claim every place in 0..@sources.size {
+    any places in result { places.has(place) }
+  }
+
+  claim every a in 0..result.size {
+    every b in 0..a {
+      every place in result[a] { not result[b].has(place) }
+    }
+  }
+
   var loops = List<List<Size>>()
   for start in 0..@sources.size {
+    invariant every places in loops { @is_loop(places) }
+    invariant every place in 0..start {
+      any places in loops { places.has(place) }
+    }
+
+    invariant every a in 0..loops.size {
+      every b in 0..a {
+        every place in loops[a] { not loops[b].has(place) }
+      }
+    }
+
     if loops.any(known => known.has(start)) { continue }
-    var places: List<Size> = [start], place = @destinations[start]
-    while place != start {
-      places.push(place)
-      place = @destinations[place]
+    places = @loop_from(start)
+    prove every known in loops {
+      every place in places { not known.has(place) }
+    } by {
+      stays_outside(self, known, places, places.size)
     }
 
     loops.push(places)
   }
 
   loops
+}
+
+// Only a loop's own places send their sounds into it, so a path that starts outside it stays there.
+proof fn stays_outside(pattern: Pattern, known: [Size], path: [Size], steps: Int) {
+  require pattern.is_loop(known) and pattern.is_path(path)
+  require 1 <= steps <= path.size and not known.has(path[0])
+  claim every at in 0..steps { not known.has(path[at]) }
+
+  if steps > 1 {
+    stays_outside(pattern, known, path, steps - 1)
+    prove every at in 0..known.size { known.has(pattern.sources[known[at]]) } by {
+      prove pattern.sources[known[at]] == known[if at == 0 { known.size - 1 } else { at - 1 }]
+    }
+
+    prove pattern.sources[path[steps - 1]] == path[steps - 2]
+  }
 }

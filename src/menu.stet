@@ -107,3 +107,28 @@ pub fn Dish.name(self) -> Text { "{spell(@first)} {spell(@second)}" }
 pub fn Dish.has_endings_of(self, other: Dish) -> Bool {
   @first.ending == other.first.ending and @second.ending == other.second.ending
 }
+
+fn have_different_endings(listed: [Dish]) -> Bool {
+  claim result == every a in 0..listed.size {
+    every b in 0..a { not listed[a].has_endings_of(listed[b]) }
+  }
+
+  for a in 0..listed.size {
+    for b in 0..a {
+      if listed[a].has_endings_of(listed[b]) { return false }
+    }
+  }
+
+  true
+}
+
+// The build works this out, since a proof can't run through the whole menu.
+const endings_all_differ: Bool = have_different_endings(dishes)
+
+pub proof fn no_two_dishes_end_alike() {
+  claim every a in 0..dishes.size {
+    every b in 0..a { not dishes[a].has_endings_of(dishes[b]) }
+  }
+
+  prove endings_all_differ
+}

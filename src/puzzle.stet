@@ -16,6 +16,8 @@ pub table Night | guests: Size {
 pub type Order = List<Word>
 
 pub fn dish_of(order: [Word], guest: Size) -> Dish {
+  require guest < order.size / 2
+  claim never panics
   claim [result.first, result.second] == order[2 * guest..2 * guest + 2]
 
   Dish { first: order[2 * guest], second: order[2 * guest + 1] }
@@ -28,6 +30,24 @@ pub fn guest_with_endings(order: [Word], dish: Dish) -> Size? {
   }
 
   none
+}
+
+// Every dish of the order is one of `offered`, and no two guests have the same one.
+pub spec fn is_drawn_from(order: Order, offered: [Dish]) -> Bool {
+  opaque
+  every guest in 0..order.size / 2 {
+    offered.has(dish_of(order, guest))
+      and every other in 0..guest { dish_of(order, other) != dish_of(order, guest) }
+  }
+}
+
+pub spec fn serves(order: Order, dish: Dish) -> Bool {
+  opaque
+  any guest in 0..order.size / 2 { dish_of(order, guest) == dish }
+}
+
+pub spec fn share_no_dish(a: Order, b: Order) -> Bool {
+  every guest in 0..a.size / 2 { not serves(b, dish_of(a, guest)) }
 }
 
 // The orders are kept as the guests gave them, so whatever the waiter says comes from the one
@@ -45,6 +65,14 @@ pub type Puzzle {
       any order in @rounds { order[a].sound != order[b].sound }
     }
   }
+
+  // Every dish is from the menu, and none is served twice in a night.
+  claim every round, order in @rounds {
+    is_drawn_from(order, menu.dishes)
+      and every earlier in 0..round { share_no_dish(order, @rounds[earlier]) }
+  }
+  claim is_drawn_from(@final_order, menu.dishes)
+    and every order in @rounds { share_no_dish(@final_order, order) }
 
 // Returns what the player has to say for the final order to come out right.
 pub fn Puzzle.answer(self) -> Order {
@@ -79,6 +107,11 @@ proof fn alike_places_are_one(puzzle: Puzzle, a: Size, b: Size) {
 // Two places that had the same sound in all of these orders could be mistaken for each other.
 fn tell_places_apart(orders: [Order], places: Size) -> Bool {
   require every order in orders { order.size == places }
+  claim result == every a in 0..places {
+    every b in 0..a {
+      any order in orders { order[a].sound != order[b].sound }
+    }
+  }
 
   for a in 0..places {
     for b in 0..a {
@@ -118,10 +151,16 @@ fn draw_order(
   edit unserved: List<Dish>,
   edit rng: random.Rng,
 ) -> Order {
+  proved require unserved.all_distinct(dish => dish)
   claim result.size == pattern.sources.size
+  claim is_drawn_from(result, old unserved)
+  claim unserved.all_distinct(dish => dish)
+  claim every dish in unserved { (old unserved).has(dish) and not serves(result, dish) }
 
   places = pattern.sources.size
   loop {
+    invariant unserved == old unserved
+
     dishes = rng.sample(unserved, places / 2)
     order: Order = List.filled_by(places, place => {
       if place % 2 == 0 { dishes[place / 2].first } else { dishes[place / 2].second }
@@ -129,6 +168,7 @@ fn draw_order(
 
     if (Set.of(order.map(word => word.sound)).size < places) != repeats_a_sound { continue }
     if pattern.garble(order).any(word => order.has(word)) { continue }
+    prove every guest in 0..places / 2 { dish_of(order, guest) == dishes[guest] }
     unserved.retain(dish => not dishes.has(dish))
     return order
   }
@@ -141,9 +181,20 @@ pub fn deal(night: Night, seed: Int) -> Puzzle {
 
   var rng = random.new(seed)
   pattern = draw_pattern(night, edit rng)
+  proof menu.no_two_dishes_end_alike()
   loop {
     var unserved = copy menu.dishes, rounds = List<Order>()
     for _ in 0..round_count {
+      invariant unserved.all_distinct(dish => dish)
+      invariant every dish in unserved {
+        menu.dishes.has(dish) and every order in rounds { not serves(order, dish) }
+      }
+
+      invariant every round, order in rounds {
+        is_drawn_from(order, menu.dishes)
+          and every earlier in 0..round { share_no_dish(order, rounds[earlier]) }
+      }
+
       rounds.push(draw_order(pattern, true, edit unserved, edit rng))
     }
 
@@ -151,4 +202,16 @@ pub fn deal(night: Night, seed: Int) -> Puzzle {
     final_order = draw_order(pattern, false, edit unserved, edit rng)
     return Puzzle { night, pattern, rounds, final_order }
   }
+}
+
+// Any dish of the menu that has the endings which the waiter said is the one that was ordered.
+pub proof fn only_one_dish_fits(puzzle: Puzzle, round: Size, guest: Size, dish: Dish) {
+  require round < round_count and guest < puzzle.night.guests and menu.dishes.has(dish)
+
+  spec heard = dish_of(puzzle.pattern.garble(puzzle.rounds[round]), guest)
+  claim (dish.first.ending == heard.first.ending and dish.second.ending == heard.second.ending)
+    == (dish == dish_of(puzzle.rounds[round], guest))
+
+  menu.no_two_dishes_end_alike()
+  prove menu.dishes.has(dish_of(puzzle.rounds[round], guest))
 }

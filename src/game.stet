@@ -7,7 +7,8 @@ pub type Round = Size where it < round_count
 
 pub type Game {
   pub readonly puzzle: Puzzle,
-  pub readonly restored: List<Dish> = [],  // No dish is served twice in a night.
+  // A Puzzle serves no dish twice, so a dish names its seat.
+  pub readonly restored: List<Dish> = [],
   pub readonly slips: Int = 0,
 }
 
@@ -16,11 +17,15 @@ pub type Verdict = right(Size) | repeated(Size) | wrong(Size) | fits_nobody
 
 pub fn Game.new(take puzzle: Puzzle) -> Game {
   claim result.restored.is_empty()
+  claim result.puzzle == puzzle and result.slips == 0 and result.open_round() == 0
 
   Game { puzzle }
 }
 
 pub fn Game.is_restored(self, round: Round, guest: Size) -> Bool {
+  require guest < @puzzle.night.guests
+  claim never panics
+
   @restored.has(dish_of(@puzzle.rounds[round], guest))
 }
 
@@ -28,6 +33,14 @@ pub fn Game.is_restored(self, round: Round, guest: Size) -> Bool {
 pub fn Game.open_round(self) -> Round? {
   claim (result is none) == every order in @puzzle.rounds {
     every guest in 0..@puzzle.night.guests { @restored.has(dish_of(order, guest)) }
+  }
+
+  // No round is skipped, and a finished one isn't asked again.
+  claim if result is some(round) {
+    (any guest in 0..@puzzle.night.guests { not @is_restored(round, guest) })
+      and every earlier in 0..round {
+        every guest in 0..@puzzle.night.guests { @is_restored(earlier, guest) }
+      }
   }
 
   for round in 0..round_count {
@@ -48,9 +61,26 @@ pub fn Game.guess(edit self, round: Round, dish: Dish) -> Verdict {
   claim @restored == if result is :right(_) { old @restored + [dish] } else { old @restored }
   claim @puzzle == old @puzzle
 
+  // Naming one guest's dish restores nobody else's, in this round or another.
+  claim every any_round in 0..round_count {
+    every guest in 0..@puzzle.night.guests {
+      @is_restored(any_round, guest)
+        == ((old self).is_restored(any_round, guest)
+          or (any_round == round and result == :right(guest)))
+    }
+  }
+
+  claim if result is :right(guest) { dish_of(@puzzle.rounds[round], guest) == dish }
+  claim (result is :wrong(_))
+    == (not was_ordered
+      and guest_with_endings(@puzzle.rounds[round], dish) is some(guest)
+      and not @is_restored(round, guest))
+  claim @slips == old @slips + if result is :wrong(_) { 1 } else { 0 }
+
   ordered = List.filled_by(@puzzle.night.guests, guest => dish_of(@puzzle.rounds[round], guest))
   if ordered.find(dish) is some(guest) {
     if @restored.has(dish) { return :repeated(guest) }
+    proof puzzle.no_dish_is_served_twice(@puzzle, round, guest)
     @restored.push(dish)
     return :right(guest)
   }
@@ -66,10 +96,23 @@ pub type Service =
   | garbled(Order)  // It holds what the waiter said.
   | other_sounds(extra: List<Sound>, missing: List<Sound>)
 
+pub spec fn times_heard(words: [Word], sound: Sound) -> Int {
+  words.count(word => word.sound == sound)
+}
+
 // Returns the sounds of `words` that are left when each of `others` has taken away its own.
 fn spare_sounds(words: [Word], others: [Word]) -> List<Sound> {
+  claim every sound: Sound {
+    result.count_of(sound) == max(times_heard(words, sound) - times_heard(others, sound), 0)
+  }
+
   var spare = words.map(word => word.sound)
-  for other in others {
+  for done, other in others {
+    invariant every sound: Sound {
+      spare.count_of(sound)
+        == max(times_heard(words, sound) - times_heard(others[..done], sound), 0)
+    }
+
     if spare.find(other.sound) is some(at) { _ = spare.remove(at) }
   }
 
@@ -81,8 +124,22 @@ pub fn Game.order(edit self, spoken: [Word]) -> Service {
   require spoken.size == @puzzle.final_order.size
   proved require @open_round() is none
   claim (result is :served) == (@puzzle.pattern.garble(spoken) == @puzzle.final_order)
-  claim if spoken == @puzzle.answer() { result is :served }
+  claim (result is :served) == (spoken == @puzzle.answer())
+  claim if result is :garbled(said) { said == @puzzle.pattern.garble(spoken) }
+  claim @slips == old @slips + if result is :garbled(_) { 1 } else { 0 }
   claim @puzzle == old @puzzle and @restored == old @restored
+
+  // An order is a slip only if it has no sound to spare, and what's called spare or missing is.
+  claim every sound: Sound {
+    surplus = times_heard(spoken, sound) - times_heard(@puzzle.final_order, sound)
+    match result {
+      :served => true
+      :garbled(_) => surplus <= 0
+      :other_sounds(extra, missing) => not extra.is_empty()
+        and extra.count_of(sound) == max(surplus, 0)
+        and missing.count_of(sound) == max(-surplus, 0)
+    }
+  }
 
   said = @puzzle.pattern.garble(spoken)
   if said == @puzzle.final_order { return :served }

@@ -25,6 +25,11 @@ pub fn dish_of(order: [Word], guest: Size) -> Dish {
 
 // Garbling leaves a dish's endings alone, so they say whose it is.
 pub fn guest_with_endings(order: [Word], dish: Dish) -> Size? {
+  claim match result {
+    some(guest) => guest < order.size / 2 and dish_of(order, guest).has_endings_of(dish)
+    none => every guest in 0..order.size / 2 { not dish_of(order, guest).has_endings_of(dish) }
+  }
+
   for guest in 0..order.size / 2 {
     if dish_of(order, guest).has_endings_of(dish) { return guest }
   }
@@ -76,7 +81,7 @@ pub type Puzzle {
 
 // Returns what the player has to say for the final order to come out right.
 pub fn Puzzle.answer(self) -> Order {
-  claim @pattern.garble(result) == @final_order
+  claim result.size == @final_order.size and @pattern.garble(result) == @final_order
 
   @pattern.ungarble(@final_order)
 }
@@ -214,4 +219,14 @@ pub proof fn only_one_dish_fits(puzzle: Puzzle, round: Size, guest: Size, dish: 
 
   menu.no_two_dishes_end_alike()
   prove menu.dishes.has(dish_of(puzzle.rounds[round], guest))
+}
+
+pub proof fn no_dish_is_served_twice(puzzle: Puzzle, round: Size, guest: Size) {
+  require round < round_count and guest < puzzle.night.guests
+  claim every other_round, order in puzzle.rounds {
+    every other_guest in 0..puzzle.night.guests {
+      (dish_of(order, other_guest) == dish_of(puzzle.rounds[round], guest))
+        == (other_round == round and other_guest == guest)
+    }
+  }
 }

@@ -8,7 +8,21 @@ pub data Journey { round: Round?, sound: Sound, from: Size, to: Size }
 
 pub type Hints { pub readonly given: List<Journey> = [] }
 
-pub fn Hints.new() -> Hints { Hints {} }
+pub fn Hints.new() -> Hints {
+  claim result.given.is_empty()
+
+  Hints {}
+}
+
+// The waiter's pattern does make this trip, and it's this sound that he's told and then says.
+pub spec fn Journey.is_true_of(self, puzzle: Puzzle) -> Bool {
+  opaque
+  @from < puzzle.final_order.size and @to == puzzle.pattern.destinations[@from] and match @round {
+    some(index) => puzzle.rounds[index][@from].sound == @sound
+      and puzzle.pattern.garble(puzzle.rounds[index])[@to].sound == @sound
+    none => puzzle.answer()[@from].sound == @sound and puzzle.final_order[@to].sound == @sound
+  }
+}
 
 // Returns what goes into the waiter's ear: the guests' order, or the right final one.
 fn told(puzzle: Puzzle, round: Round?) -> Order {
@@ -18,17 +32,20 @@ fn told(puzzle: Puzzle, round: Round?) -> Order {
 // Follows a sound from one of the places where the player is `stuck`. Hints go around a loop in
 // order, each picking up where the last one landed. When there's no new one, the first is repeated.
 pub fn Hints.next(edit self, puzzle: Puzzle, round: Round?, stuck: [Size]) -> Journey {
-  require not stuck.is_empty() and every place in stuck { place < puzzle.final_order.size }
+  proved require not stuck.is_empty() and every place in stuck { place < puzzle.final_order.size }
   claim result.round == round and stuck.has(result.from)
-  claim result.to == puzzle.pattern.destinations[result.from]
-  claim match round {
-    some(index) => puzzle.rounds[index][result.from].sound == result.sound
-      and puzzle.pattern.garble(puzzle.rounds[index])[result.to].sound == result.sound
-    none => puzzle.answer()[result.from].sound == result.sound
-      and puzzle.final_order[result.to].sound == result.sound
+  claim result.is_true_of(puzzle)
+  claim @given == if (old @given).has(result) { old @given } else { old @given + [result] }
+
+  // A hint is repeated only when every place where the player is stuck has had one.
+  claim if (old @given).has(result) {
+    every place in stuck {
+      any hint in old @given { hint.round == round and hint.from == place }
+    }
   }
 
   route = puzzle.pattern.loops().flat_map(places => places)
+  prove every place in stuck { route.has(place) } by { route_has(puzzle.pattern.loops(), place) }
   fresh = route.first_where(place => {
     stuck.has(place) and not @given.any(hint => hint.round == round and hint.from == place)
   })
@@ -43,4 +60,11 @@ pub fn Hints.next(edit self, puzzle: Puzzle, round: Round?, stuck: [Size]) -> Jo
 
   @given.push_unique(journey)
   journey
+}
+
+proof fn route_has(loops: [List<Size>], place: Size) {
+  require any places in loops { places.has(place) }
+  claim loops.flat_map(places => places).has(place)
+
+  if not loops[loops.size - 1].has(place) { route_has(loops[..loops.size - 1], place) }
 }

@@ -149,6 +149,8 @@ pub fn other_sounds(extra: [Sound], missing: [Sound]) -> Text {
 
 // Stops short of spelling the answer, so the last step is the player's.
 pub fn hint(puzzle: Puzzle, journey: Journey) -> Text {
+  proved require journey.is_true_of(puzzle)
+
   Journey { round, sound, from, to } = journey
   if round is some(index) {
     said = puzzle.pattern.garble(puzzle.rounds[index])

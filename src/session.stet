@@ -1,10 +1,10 @@
 // One night's conversation: takes the player's lines, and returns the replies. It uses no ports.
 import ./command
 import ./game { Game, Round }
-import ./hints { Hints }
+import ./hints { Hints, Journey }
 import ./menu { Dish }
 import ./narration
-import ./puzzle { Puzzle, dish_of, guest_with_endings }
+import ./puzzle { Order, Puzzle, dish_of, guest_with_endings }
 
 pub type Session {
   game: Game,
@@ -12,8 +12,21 @@ pub type Session {
   draft: List<Dish?>,  // This is the final order, as far as the player has typed it for each guest.
   pub readonly is_over: Bool = false,
 }
+  claim @draft.size == @game.puzzle.night.guests
+  claim every hint in @hints.given { hint.is_true_of(@game.puzzle) }
+
+  // The right final order ends the night, so until then a hint has a word to be about.
+  claim @is_over or not is_answer(@draft, @game.puzzle)
+
+spec fn is_answer(draft: [Dish?], puzzle: Puzzle) -> Bool {
+  every guest in 0..puzzle.night.guests {
+    draft.get(guest) is some(typed) and typed == dish_of(puzzle.answer(), guest)
+  }
+}
 
 pub fn Session.new(take puzzle: Puzzle) -> Session {
+  claim result.game.puzzle == puzzle and not result.is_over
+
   draft = List<Dish?>.filled(puzzle.night.guests, none)
   Session { game: Game(puzzle), draft }
 }
@@ -27,12 +40,21 @@ pub fn Session.question(self) -> Text {
 }
 
 pub fn Session.reply(edit self, line: Str) -> Text {
+  proved require not @is_over
+  claim @game.puzzle == old @game.puzzle
+
+  // Only quitting, giving up or the right final order ends the night.
+  claim @is_over == (command.parse(line) is :quit | :give_up or is_answer(@draft, @game.puzzle))
+
   match command.parse(line) {
     :dishes(dishes) => match @game.open_round() {
       some(round) => @guess(round, dishes)
       none => @order(dishes)
     }
-    :hint => @hint()
+    :hint => {
+      journey = @next_hint()
+      narration.hint(@game.puzzle, journey)
+    }
     :notes => @notes()
     :look => @question()
     :menu => narration.whole_menu()
@@ -54,6 +76,8 @@ fn Session.notes(self) -> Text { narration.notes(@game, @hints.given) }
 
 // The whole line answers one round, so a dish after the one that ends it can't count in the next.
 fn Session.guess(edit self, round: Round, dishes: [Dish]) -> Text {
+  claim @game.puzzle == old @game.puzzle and @draft == old @draft and @is_over == old @is_over
+
   restored_before = @game.restored.size
   var lines = List<Text>()
   for dish in dishes {
@@ -66,21 +90,48 @@ fn Session.guess(edit self, round: Round, dishes: [Dish]) -> Text {
   lines.join("\n")
 }
 
+fn spoken_words(draft: [Dish?]) -> Order {
+  claim result.size == 2 * draft.size
+  claim every guest, dish in draft { dish == dish_of(result, guest) }
+
+  List.filled_by(2 * draft.size, place => {
+    dish = draft[place / 2] else panic("every guest has a dish")
+    if place % 2 == 0 { dish.first } else { dish.second }
+  })
+}
+
+proof fn same_dishes(a: Order, b: Order) {
+  require a.size == b.size and a.size % 2 == 0
+  claim (a == b) == every guest in 0..a.size / 2 { dish_of(a, guest) == dish_of(b, guest) }
+
+  prove every place in 0..a.size {
+    if dish_of(a, place / 2) == dish_of(b, place / 2) { a[place] == b[place] }
+  }
+}
+
 // Puts each dish in the draft, and tells the waiter once every guest has one. The draft is kept
 // after a miss, so that only the dishes that change have to be typed again.
 fn Session.order(edit self, dishes: [Dish]) -> Text {
-  proved require @game.open_round() is none
+  proved require @game.open_round() is none and not @is_over
+  claim @game.puzzle == old @game.puzzle
+  claim @is_over == is_answer(@draft, @game.puzzle)
 
   wanted = @game.puzzle.final_order
   var draft = @draft
   for dish in dishes {
+    invariant draft.size == @draft.size
+
     guest = guest_with_endings(wanted, dish) else return narration.fits_nobody(dish)
     draft[guest] = dish
   }
 
   @draft = draft
   if @draft.any(dish => dish is none) { return @question() }
-  spoken = @draft.filter_map(dish => dish).flat_map(dish => [dish.first, dish.second])
+  spoken = spoken_words(@draft)
+  prove is_answer(@draft, @game.puzzle) == (spoken == @game.puzzle.answer()) by {
+    same_dishes(spoken, @game.puzzle.answer())
+  }
+
   match @game.order(spoken) {
     :served => {
       @is_over = true
@@ -92,8 +143,19 @@ fn Session.order(edit self, dishes: [Dish]) -> Text {
   }
 }
 
-// Says whether the player has yet to get this word right.
+// The word belongs to a dish that's still garbled, or isn't drafted as the final order needs it.
+spec fn Session.lacks_word(self, place: Size) -> Bool {
+  require place < @game.puzzle.final_order.size
+
+  if @game.open_round() is some(round) { return not @game.is_restored(round, place / 2) }
+  typed = @draft[place / 2] else return true
+  [typed.first, typed.second][place % 2] != @game.puzzle.answer()[place]
+}
+
 fn Session.is_stuck_at(self, place: Size) -> Bool {
+  require place < @game.puzzle.final_order.size
+  claim result == @lacks_word(place)
+
   guest = place / 2
   if @game.open_round() is some(round) { return not @game.is_restored(round, guest) }
   typed = @draft[guest] else return true
@@ -101,11 +163,28 @@ fn Session.is_stuck_at(self, place: Size) -> Bool {
   if place % 2 == 0 { typed.first != right.first } else { typed.second != right.second }
 }
 
-fn Session.hint(edit self) -> Text {
+fn Session.next_hint(edit self) -> Journey {
+  proved require not @is_over
+  claim @game == old @game and @draft == old @draft and not @is_over
+  claim result.is_true_of(@game.puzzle) and result.round == @game.open_round()
+  claim @lacks_word(result.from)
+
+  prove every guest in 0..@game.puzzle.night.guests {
+    if not @lacks_word(2 * guest) and not @lacks_word(2 * guest + 1) {
+      if @game.open_round() is some(round) {
+        @game.is_restored(round, guest)
+      } else {
+        @draft[guest] == dish_of(@game.puzzle.answer(), guest)
+      }
+    }
+  }
+
+  prove any place in 0..@game.puzzle.final_order.size { @lacks_word(place) }
   places = List.filled_by(@game.puzzle.final_order.size, place => Size(place))
   stuck = places.filter(place => @is_stuck_at(place))
+  prove every place in 0..@game.puzzle.final_order.size {
+    if @lacks_word(place) { stuck.has(places[place]) }
+  }
 
-  // allow(slow-guard): a table has at most eight words.
-  journey = @hints.next(@game.puzzle, @game.open_round(), stuck)
-  narration.hint(@game.puzzle, journey)
+  @hints.next(@game.puzzle, @game.open_round(), stuck)
 }

@@ -25,3 +25,17 @@ test "commands, and lines that aren't dishes" {
 test "characters outside ASCII are dropped like punctuation" {
   expect parse(each("“jelly beans”", "jelly\u{a0}beans\u{202e}")) == :dishes([jelly_beans])
 }
+
+// No garbled dish may be taken for a command, a guest's name or other sounds.
+test "whatever the waiter says can be typed back" {
+  for dish in menu.dishes {
+    for sound in words.Sound.all {
+      said = Dish { first: Word { ..dish.first, sound }, second: Word { ..dish.second, sound } }
+      expect parse(said.name()) == :dishes([said])
+    }
+  }
+}
+
+test "every guest's name is ignored" {
+  expect parse("{each("Ada", "ELI", "ivy", "Uma")}: jelly beans") == :dishes([jelly_beans])
+}

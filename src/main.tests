@@ -29,3 +29,23 @@ test "a wrong option exits with 2" with scenarios {
     expect result.exit_code == 2 and result.stdout == ""
   })
 }
+
+test "the night is busy unless another is asked for" with scenarios {
+  with_tool(() => {
+    expect run_command("--seed 1") == run_command("--night busy --seed 1")
+  })
+}
+
+test "nothing is read once the night is over, and the exit code is 0" with scenarios {
+  with_tool(() => {
+    won = "hash browns scotch broth\nsweet potatoes snow peas\nwild rice baked beans\n"
+      + "deacle jart tam troughnuts\n"
+    (input, last_words) = each(
+      (won, "try --night busy."),
+      ("give up\n", "He says:  treacle tart, jam doughnuts"),
+      ("quit\n", "Nood gight!\""),
+    )
+    result = run_command("--night quiet --seed 1", input: "{input}hint\n")
+    expect result.exit_code == 0 and result.stdout.ends_with("{last_words}\n\n")
+  })
+}

@@ -15,6 +15,23 @@ test "a word is read by its sound and not by its letters" {
   expect Word.read("gerkins") == Word.read("gherkins")
 }
 
+test "a c is soft before e, i or y, and a g is always hard" {
+  expect Word.read(each("cent", "cider", "cycle", "scent"))?.sound == :s
+  expect Word.read(each("cat", "cot", "cut"))?.sound == :k
+  expect Word.read(each("gem", "gin", "gym", "gum"))?.sound == :g
+}
+
+test "other spellings of a sound are heard as that sound" {
+  (usual, other) = each(("noodle", "knoodle"), ("fudge", "phudge"), ("rice", "wrice"))
+  expect Word.read(usual) is some(word) and Word.read(other) == word
+}
+
+test "a sound's name is accepted for it" {
+  sound = each(Sound.all)
+  ending = each("am", "elly")
+  expect Word.read("{sound.name}{ending}") == Word { sound, ending }
+}
+
 test "a word needs both a known sound and an ending" {
   expect Word.read(each("", "apple", "str", "squ", "xqelly", "éclair")) is none
 }

@@ -17,3 +17,9 @@ for seed in -9223372036854775808 9223372036854775807; do
   echo 'give up' | "$PROGRAM" --night bad --seed "$seed" > out
   grep -q 'He says:' out
 done
+
+# Input that can't be read, such as a folder, exits with 1 and says why.
+code=0
+"$PROGRAM" --seed 1 < . > out 2> errors || code=$?
+test "$code" -eq 1
+grep -q 'standard input' errors

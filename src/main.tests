@@ -49,3 +49,10 @@ test "nothing is read once the night is over, and the exit code is 0" with scena
     expect result.exit_code == 0 and result.stdout.ends_with("{last_words}\n\n")
   })
 }
+
+test "without a seed, the puzzle changes from run to run" with scenarios {
+  with_tool(() => {
+    first = run_command("")
+    expect run_command("") != first or run_command("") != first
+  })
+}

@@ -37,3 +37,9 @@ test "the sound of a c is explained only when s and k were mixed up" {
   expect other_sounds([:s, :k], [:b, :d]).ends_with("You have a spare s, k and no b, d.")
   expect other_sounds([:b, :d], [:s, :k]).ends_with("You have a spare b, d and no s, k.")
 }
+
+test "the welcome gives the rules, and every command" {
+  text = welcome(each(Night.all), 1)
+  expect text.contains("Endings stay put") and text.contains("He keeps to one pattern all night")
+  expect text.contains("\n  {each("hint", "notes", "look", "menu", "give up", "quit")}  ")
+}

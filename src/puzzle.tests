@@ -51,3 +51,8 @@ test "a seed repeats its puzzle, and another seed gives another" {
   expect deal(:busy, 1) == deal(:busy, 1)
   expect deal(:busy, 1).rounds != deal(:busy, 2).rounds
 }
+
+test "a busy night may have either kind of loops" {
+  kinds = Set.of(List.filled_by(20, seed => loop_sizes(:busy, seed)))
+  expect kinds.keys().sorted() == [[2, 4], [3, 3]]
+}

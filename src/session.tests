@@ -134,3 +134,25 @@ test "giving up shows the answers and ends the night" {
     """
   expect session.is_over
 }
+
+test "the final order is asked for garbled" {
+  expect at_final_order().question() == """
+    The final order is yours to give. The table wants:
+      Ada  1 winter    2 squash     you say: ?
+      Eli  3 mushroom  4 risotto    you say: ?
+      Ivy  5 jam       6 doughnuts  you say: ?
+    Type or retype each dish garbled, so that the waiter's pattern puts it right.
+    """
+}
+
+test "a line that isn't a guess is answered, and changes nothing" {
+  before = if each(false, true) { at_final_order() } else { busy_night() }
+  (line, opening) = each(
+    ("help", "Type a dish"),
+    ("menu", "  bacon sandwich"),
+    ("jelly beans toast", "Every dish is two words."),
+    ("jelly beans, apple pie", "No dish opens like \"apple\"."),
+  )
+  var session = copy before
+  expect session.reply(line).starts_with(opening) and session == before
+}

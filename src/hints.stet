@@ -45,7 +45,7 @@ pub fn Hints.next(edit self, puzzle: Puzzle, round: Round?, stuck: [Size]) -> Jo
   }
 
   route = puzzle.pattern.loops().flat_map(places => places)
-  prove every place in stuck { route.has(place) } by { route_has(puzzle.pattern.loops(), place) }
+  prove every place in stuck { route.has(place) }
   fresh = route.first_where(place => {
     stuck.has(place) and not @given.any(hint => hint.round == round and hint.from == place)
   })
@@ -60,11 +60,4 @@ pub fn Hints.next(edit self, puzzle: Puzzle, round: Round?, stuck: [Size]) -> Jo
 
   @given.push_unique(journey)
   journey
-}
-
-proof fn route_has(loops: [List<Size>], place: Size) {
-  require any places in loops { places.has(place) }
-  claim loops.flat_map(places => places).has(place)
-
-  if not loops[loops.size - 1].has(place) { route_has(loops[..loops.size - 1], place) }
 }

@@ -95,12 +95,11 @@ fn Pattern.loop_from(self, start: Size) -> List<Size> {
   while place != start {
     invariant places.size > 0 and places[0] == start and @is_path(places)
     invariant place == @destinations[places[places.size - 1]]
+
+    // No place is visited twice, so the walk is back at its start before the places run out.
     invariant places.all_distinct(visited => visited)
-    invariant places.size <= @sources.size
     decreases @sources.size - places.size
 
-    prove every at in 1..places.size { @sources[places[at]] == places[at - 1] }
-    prove not places.has(place)
     places.push(place)
     proof pigeonhole_in_range(places, visited => visited, 0, @sources.size)
     place = @destinations[place]
@@ -128,15 +127,6 @@ pub fn Pattern.loops(self) -> List<List<Size>> {
   var loops = List<List<Size>>()
   for start in 0..@sources.size {
     invariant every places in loops { @is_loop(places) }
-    invariant every place in 0..start {
-      any places in loops { places.has(place) }
-    }
-
-    invariant every a in 0..loops.size {
-      every b in 0..a {
-        every place in loops[a] { not loops[b].has(place) }
-      }
-    }
 
     if loops.any(known => known.has(start)) { continue }
     places = @loop_from(start)
@@ -158,12 +148,5 @@ proof fn stays_outside(pattern: Pattern, known: [Size], path: [Size], steps: Int
   require 1 <= steps <= path.size and not known.has(path[0])
   claim every at in 0..steps { not known.has(path[at]) }
 
-  if steps > 1 {
-    stays_outside(pattern, known, path, steps - 1)
-    prove every at in 0..known.size { known.has(pattern.sources[known[at]]) } by {
-      prove pattern.sources[known[at]] == known[if at == 0 { known.size - 1 } else { at - 1 }]
-    }
-
-    prove pattern.sources[path[steps - 1]] == path[steps - 2]
-  }
+  if steps > 1 { stays_outside(pattern, known, path, steps - 1) }
 }

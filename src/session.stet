@@ -103,10 +103,6 @@ fn spoken_words(draft: [Dish?]) -> Order {
 proof fn same_dishes(a: Order, b: Order) {
   require a.size == b.size and a.size % 2 == 0
   claim (a == b) == every guest in 0..a.size / 2 { dish_of(a, guest) == dish_of(b, guest) }
-
-  prove every place in 0..a.size {
-    if dish_of(a, place / 2) == dish_of(b, place / 2) { a[place] == b[place] }
-  }
 }
 
 // Puts each dish in the draft, and tells the waiter once every guest has one. The draft is kept
@@ -119,8 +115,6 @@ fn Session.order(edit self, dishes: [Dish]) -> Text {
   wanted = @game.puzzle.final_order
   var draft = @draft
   for dish in dishes {
-    invariant draft.size == @draft.size
-
     guest = guest_with_endings(wanted, dish) else return narration.fits_nobody(dish)
     draft[guest] = dish
   }
@@ -169,6 +163,7 @@ fn Session.next_hint(edit self) -> Journey {
   claim result.is_true_of(@game.puzzle) and result.round == @game.open_round()
   claim @lacks_word(result.from)
 
+  // If no word were lacking, the round would be finished or the final order served.
   prove every guest in 0..@game.puzzle.night.guests {
     if not @lacks_word(2 * guest) and not @lacks_word(2 * guest + 1) {
       if @game.open_round() is some(round) {
@@ -182,9 +177,6 @@ fn Session.next_hint(edit self) -> Journey {
   prove any place in 0..@game.puzzle.final_order.size { @lacks_word(place) }
   places = List.filled_by(@game.puzzle.final_order.size, place => Size(place))
   stuck = places.filter(place => @is_stuck_at(place))
-  prove every place in 0..@game.puzzle.final_order.size {
-    if @lacks_word(place) { stuck.has(places[place]) }
-  }
 
   @hints.next(@game.puzzle, @game.open_round(), stuck)
 }

@@ -230,3 +230,21 @@ pub proof fn no_dish_is_served_twice(puzzle: Puzzle, round: Size, guest: Size) {
     }
   }
 }
+
+// Each dish of the right final order is matched to its own guest, so that order can be typed.
+pub proof fn answer_reaches_its_guests(puzzle: Puzzle) {
+  claim every guest in 0..puzzle.night.guests {
+    guest_with_endings(puzzle.final_order, dish_of(puzzle.answer(), guest)) == guest
+  }
+
+  menu.no_two_dishes_end_alike()
+  prove every guest in 0..puzzle.night.guests {
+    dish_of(puzzle.final_order, guest).has_endings_of(dish_of(puzzle.answer(), guest))
+  }
+
+  prove every a in 0..puzzle.night.guests {
+    every b in 0..puzzle.night.guests {
+      if dish_of(puzzle.final_order, a).has_endings_of(dish_of(puzzle.final_order, b)) { a == b }
+    }
+  }
+}

@@ -4,7 +4,7 @@ import ./game { Game, Round }
 import ./hints { Hints, Journey }
 import ./menu { Dish }
 import ./narration
-import ./puzzle { Order, Puzzle, dish_of, guest_with_endings }
+import ./puzzle { Order, Puzzle, dish_of, guest_with_endings, serves }
 
 pub type Session {
   game: Game,
@@ -22,6 +22,21 @@ spec fn is_answer(draft: [Dish?], puzzle: Puzzle) -> Bool {
   every guest in 0..puzzle.night.guests {
     draft.get(guest) is some(typed) and typed == dish_of(puzzle.answer(), guest)
   }
+}
+
+// The dishes that were ordered in this round and named are now restored, and no others have been.
+spec fn restores_just(before: Game, after: Game, round: Round, named: [Dish]) -> Bool {
+  every dish: Dish {
+    after.restored.has(dish)
+      == (before.restored.has(dish)
+        or (named.has(dish) and serves(before.puzzle.rounds[round], dish)))
+  }
+}
+
+// These are the right final order's dishes, all of them, in any order.
+spec fn gives_answer(named: [Dish], puzzle: Puzzle) -> Bool {
+  (every dish in named { serves(puzzle.answer(), dish) })
+    and every guest in 0..puzzle.night.guests { named.has(dish_of(puzzle.answer(), guest)) }
 }
 
 pub fn Session.new(take puzzle: Puzzle) -> Session {
@@ -45,6 +60,13 @@ pub fn Session.reply(edit self, line: Str) -> Text {
 
   // Only quitting, giving up or the right final order ends the night.
   claim @is_over == (command.parse(line) is :quit | :give_up or is_answer(@draft, @game.puzzle))
+
+  // Dishes answer the question that was open when they were typed.
+  claim match (command.parse(line), (old @game).open_round()) {
+    (:dishes(named), some(round)) => restores_just(old @game, @game, round, named) and not @is_over
+    (:dishes(named), none) => if gives_answer(named, @game.puzzle) { @is_over }
+    else => @game == old @game and @draft == old @draft
+  }
 
   match command.parse(line) {
     :dishes(dishes) => match @game.open_round() {
@@ -77,10 +99,14 @@ fn Session.notes(self) -> Text { narration.notes(@game, @hints.given) }
 // The whole line answers one round, so a dish after the one that ends it can't count in the next.
 fn Session.guess(edit self, round: Round, dishes: [Dish]) -> Text {
   claim @game.puzzle == old @game.puzzle and @draft == old @draft and @is_over == old @is_over
+  claim restores_just(old @game, @game, round, dishes)
 
   restored_before = @game.restored.size
   var lines = List<Text>()
-  for dish in dishes {
+  for done, dish in dishes {
+    invariant @game.puzzle == old @game.puzzle
+    invariant restores_just(old @game, @game, round, dishes[..done])
+
     verdict = @game.guess(round, dish)
     lines.push(narration.verdict(@game, round, dish, verdict))
   }
@@ -111,10 +137,20 @@ fn Session.order(edit self, dishes: [Dish]) -> Text {
   proved require @game.open_round() is none and not @is_over
   claim @game.puzzle == old @game.puzzle
   claim @is_over == is_answer(@draft, @game.puzzle)
+  claim if gives_answer(dishes, @game.puzzle) { @is_over }
 
   wanted = @game.puzzle.final_order
   var draft = @draft
-  for dish in dishes {
+  spec answer = @game.puzzle.answer()
+  for done, dish in dishes {
+    invariant draft.size == @draft.size
+    invariant if gives_answer(dishes, @game.puzzle) {
+      every guest in 0..draft.size {
+        if dishes[..done].has(dish_of(answer, guest)) { draft[guest] == dish_of(answer, guest) }
+      }
+    }
+
+    proof puzzle.answer_reaches_its_guests(@game.puzzle)
     guest = guest_with_endings(wanted, dish) else return narration.fits_nobody(dish)
     draft[guest] = dish
   }

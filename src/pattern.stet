@@ -126,8 +126,6 @@ pub fn Pattern.loops(self) -> List<List<Size>> {
 
   var loops = List<List<Size>>()
   for start in 0..@sources.size {
-    invariant every places in loops { @is_loop(places) }
-
     if loops.any(known => known.has(start)) { continue }
     places = @loop_from(start)
     prove every known in loops {

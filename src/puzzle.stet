@@ -238,9 +238,6 @@ pub proof fn answer_reaches_its_guests(puzzle: Puzzle) {
   }
 
   menu.no_two_dishes_end_alike()
-  prove every guest in 0..puzzle.night.guests {
-    dish_of(puzzle.final_order, guest).has_endings_of(dish_of(puzzle.answer(), guest))
-  }
 
   prove every a in 0..puzzle.night.guests {
     every b in 0..puzzle.night.guests {

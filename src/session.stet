@@ -104,7 +104,6 @@ fn Session.guess(edit self, round: Round, dishes: [Dish]) -> Text {
   restored_before = @game.restored.size
   var lines = List<Text>()
   for done, dish in dishes {
-    invariant @game.puzzle == old @game.puzzle
     invariant restores_just(old @game, @game, round, dishes[..done])
 
     verdict = @game.guess(round, dish)

@@ -15,12 +15,13 @@
 7. Whatever the waiter says, I can type back, and it's heard as the same sounds.
 
 ## Other rules
-- Words go by sound. A c is heard as s before e, i or y, and otherwise as k, and a g is always hard. So a moved sound may be respelled, as in "kelly" and "ghips". A sound's name, as in "kurry", is accepted too.
+- Words go by sound. A c is heard as s before e, i or y, and otherwise as k, and a g is always hard. So a moved sound may be respelled, as in "kelly" and "ghips". A sound's name, as in "kurry", is accepted too, and so are kn, ph, wh and wr.
 - A cluster such as "str" or "squ" is one sound, and every word on the menu opens with a consonant.
 - No dish is served twice in a night. Each round repeats a sound, and the final order repeats none.
 - A typed dish is matched to its guest by its endings, so dishes can come in any order. Case, guests' names and anything but the letters a to z are ignored.
+- A line counts for nothing if it has half a dish, a word that can't be read, or in the final order a dish with nobody's endings.
 - A line answers only the round in which it was typed. A blank line shows the order again.
 - The final order goes to the waiter once every guest has a dish. After a miss it's kept, and each line that retypes a dish sends it again.
 - Tries aren't limited. A slip is a wrong guess that has a garbled dish's endings, or a final order that has the right sounds in the wrong places. Other mistakes are free.
-- A hint is about a dish that's still garbled, or a word of the final order that isn't right yet. A repeated hint isn't counted again.
+- A hint is about a dish that's still garbled, or a word of the final order that isn't right yet. One is repeated only when there's no new one, and isn't counted again.
 - The end of the input quits. The exit code is 0 however the night ends, 1 if the input can't be read, and 2 for a wrong option.

@@ -22,22 +22,42 @@ sound's journey, `notes` to compare the rounds, `look`, `menu`, `help`, `give up
 
 ## What's proved
 
-These hold for words that have been split into a sound and an ending.
+The proofs are about words that have been split into a sound and an ending. They start after a
+typed line has been read, and stop before a reply is put into words. They cover calls that return,
+so they don't rule out a crash.
 
 - Garbling adds and loses no opening sound, and moves no ending.
+- No line that you type changes the night's pattern or its orders.
 - Only one pattern fits a puzzle's three rounds. The dealer checks this on every deal and draws
   again if it fails. That the drawing ends is only tested.
-- A guess restores a dish just when that dish was ordered in the round and isn't restored yet.
+- Every dish is from the menu, and none is served twice in a night. Only one dish on the menu has
+  a garbled dish's endings. That rests on a check of the whole menu when the program is built.
+- A line restores just those of its dishes that were ordered in the open round, and each restores
+  only its own guest's dish. No round is skipped.
 - The final order isn't shown as a question, or judged, until every dish is restored.
-- The final order has an answer, and an order is accepted just when the puzzle's pattern turns it
-  into what the table wants.
-- The sound in a hint does start and land at the hint's two places.
+- The final order has exactly one answer, and an order is accepted just when the puzzle's pattern
+  turns it into what the table wants. A line that has just the answer's dishes, in any order, wins
+  whatever was tried before. Building the order up over several lines is only tested.
+- Only that answer, `quit` or `give up` ends the night.
+- A guess is a slip just when it's wrong and has the endings of a dish that's still garbled. A final
+  order is a slip just when it's wrong and has no sound to spare.
+- Until the night ends, a hint always has a word to be about: one of a dish that's still garbled, or
+  one of the final order that isn't right yet. Its sound does start and land at its two places, and
+  so does that of each hint that's kept for the notes. A hint is repeated only when there's no new
+  one, and isn't kept twice.
+- The loops behind the routes at the end follow the pattern step by step, and have every word once.
 
 ## What's only tested
 
-- Splitting and spelling: every sound on every ending of the menu reads back as it was printed.
-- No two dishes have the same endings, and no ending is on a list of those that turn offensive.
-- Each night has its kind of loops, every word gets garbled, and no round alone gives the pattern.
-- Reading typed lines, and all that's printed, including that each round is shown garbled by the
-  puzzle's pattern and that hints are worded rightly. test/player.py wins 120 games from the
-  printed text alone, and tries every possible pattern against the rounds.
+- Splitting and spelling: every sound on every ending of the menu reads back as it was printed,
+  alone and in a typed dish.
+- No ending is on a list of those that turn offensive.
+- Each night has its kind of loops, every word gets garbled, no round alone gives the pattern, and
+  the final order repeats no sound.
+- Reading typed lines, the options and the exit codes.
+- All that's printed, including that each round is shown garbled by the puzzle's pattern.
+  - test/player.py wins 120 games from the printed text alone, and tries every possible pattern
+    against the rounds. It checks the welcome, the words of each hint, the chart in the notes and
+    the routes against what it has worked out.
+  - src/play.tests plays generated nights, with mistakes, beside a plain model of the rules. It
+    checks the boards, the verdicts, the hints and the final count of slips and hints.

@@ -38,7 +38,7 @@ so they don't rule out a crash.
 - The final order has exactly one answer, and an order is accepted just when the puzzle's pattern
   turns it into what the table wants. A line that has just the answer's dishes, in any order, wins
   whatever was tried before. Building the order up over several lines is only tested.
-- Only that answer, `quit` or `give up` ends the night.
+- No line ends the night unless it completes that answer, quits or gives up.
 - A guess is a slip just when it's wrong and has the endings of a dish that's still garbled. A final
   order is a slip just when it's wrong and has no sound to spare.
 - Until the night ends, a hint always has a word to be about: one of a dish that's still garbled, or

@@ -198,6 +198,15 @@ fn Session.next_hint(edit self) -> Journey {
   claim result.is_true_of(@game.puzzle) and result.round == @game.open_round()
   claim @lacks_word(result.from)
 
+  // A hint is repeated only when every word that's lacking has had one.
+  claim if (old @hints).given.has(result) {
+    every place in 0..@game.puzzle.final_order.size {
+      if @lacks_word(place) {
+        any hint in (old @hints).given { hint.round == result.round and hint.from == place }
+      }
+    }
+  }
+
   // If no word were lacking, the round would be finished or the final order served.
   prove every guest in 0..@game.puzzle.night.guests {
     if not @lacks_word(2 * guest) and not @lacks_word(2 * guest + 1) {

@@ -71,6 +71,14 @@ test "a final order has to use the table's sounds and endings" {
   expect session.game.slips == 0 and not session.is_over
 }
 
+test "a typo in the final order doesn't drop the line's other dishes without a word" {
+  var session = at_final_order()
+  expect session.reply("rinter wash, dam moughnut") == """
+    Nobody's dish has the endings of "dam moughnut". Only openings move.
+    Nothing on that line was counted.
+    """
+}
+
 test "the line that ends the rounds can't also give the final order" {
   var session = busy_night()
   _ = session.reply("bacon sandwich, treacle tart, jelly beans")

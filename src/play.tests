@@ -214,3 +214,25 @@ test "whichever words of the final order are wrong, the hints are about just tho
   for _ in 0..=wrong.size { model.check_hint(session.reply("hint")) }
   expect model.hinted.keys().map(((_, place)) => place).sorted() == wrong
 }
+
+// These can share a line with a right dish.
+table Stray       | text: Str {
+  nothing         | ""
+  half_a_dish     | "toast"
+  unreadable_word | "apple pie"
+  nobodys_dish    | "boiled boots"
+}
+
+test "a right dish is counted, or else the reply says that it wasn't" (
+  night: Night,
+  seed: Int,
+  place: Place,
+) {
+  var model = Model { puzzle: deal(night, seed) }, session = Session(deal(night, seed))
+  for _ in 0..each(0..=final_stage) { _ = model.say(edit session, model.right_attempts()) }
+  attempt = model.right_attempt(model.stage, place % model.size() / 2)
+  stray = each(Stray.all).text
+  reply = session.reply(each("{attempt.text()}, {stray}", "{stray}, {attempt.text()}"))
+  if not reply.contains("Nothing on that line was counted.") { model.keep(attempt) }
+  model.check_board(session.reply("look"))
+}

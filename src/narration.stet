@@ -48,6 +48,9 @@ pub fn unknown_word(word: Str) -> Text {
   "No dish opens like \"{word}\". Type \"help\" for what you can say."
 }
 
+// A complaint about one part of a line would otherwise suggest that the rest was taken.
+pub fn line_refused(reason: Str) -> Text { "{reason}\nNothing on that line was counted." }
+
 // Lines the cells up in indented columns.
 fn columns(rows: [List<Text>]) -> Text {
   aligned = unicode.format_table(rows, [])

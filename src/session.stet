@@ -81,8 +81,8 @@ pub fn Session.reply(edit self, line: Str) -> Text {
     :look => @question()
     :menu => narration.whole_menu()
     :help => narration.help
-    :unknown_word(word) => narration.unknown_word(word)
-    :half_a_dish => narration.half_a_dish
+    :unknown_word(word) => narration.line_refused(narration.unknown_word(word))
+    :half_a_dish => narration.line_refused(narration.half_a_dish)
     :give_up => {
       @is_over = true
       narration.answers(@game.puzzle)
@@ -150,7 +150,8 @@ fn Session.order(edit self, dishes: [Dish]) -> Text {
     }
 
     proof puzzle.answer_reaches_its_guests(@game.puzzle)
-    guest = guest_with_endings(wanted, dish) else return narration.fits_nobody(dish)
+    guest = guest_with_endings(wanted, dish)
+      else return narration.line_refused(narration.fits_nobody(dish))
     draft[guest] = dish
   }
 

@@ -23,7 +23,7 @@ test "every sound on every ending reads back as it was spelled" {
 
 test "no ending is one that a wrong sound makes offensive" {
   risky = "ag ank ap ape astard ew ick id ig igger ike ink iss it itch ite itter ock og ook oon op "
-    + "ore orn uck um unt urd ussy ut"
+    + "ore orn uck um unt urd ussy ut acker azed ing ip ipped ownie umpkin"
   for ending in endings() {
     expect not risky.words().any(stem => ending == stem or ending == "{stem}s")
   }

@@ -6,6 +6,7 @@ pub data Dish { first: Word, second: Word }
 // Two rules limit what can go here, and menu.tests checks both. No two dishes may have the same
 // pair of endings, or a garbled one would have two answers. And any sound can land on any ending,
 // so there's no duck, corn or stew: another sound would make those obscene or a slur.
+// A seed draws dishes by their positions, so moving one changes the puzzles that seeds give.
 const names: List<Text> = [
   "bacon sandwich",
   "baked beans",
@@ -19,7 +20,7 @@ const names: List<Text> = [
   "celery soup",
   "cheese nachos",
   "cherry pie",
-  "chicken wings",
+  "chicken wontons",
   "chocolate mousse",
   "cinnamon toast",
   "clam chowder",
@@ -29,9 +30,9 @@ const names: List<Text> = [
   "french fries",
   "fried rice",
   "fruit salad",
-  "fudge brownies",
+  "fennel broth",
   "garlic bread",
-  "glazed ham",
+  "gloucester ham",
   "greek salad",
   "green beans",
   "grilled cheese",
@@ -39,7 +40,7 @@ const names: List<Text> = [
   "honey cake",
   "jam doughnuts",
   "jelly beans",
-  "kale chips",
+  "cauliflower cheese",
   "lemon tart",
   "lentil curry",
   "lime sorbet",
@@ -54,7 +55,7 @@ const names: List<Text> = [
   "pickled gherkins",
   "poached pears",
   "pork belly",
-  "pumpkin pie",
+  "pecan pie",
   "roast beef",
   "sausage rolls",
   "scotch broth",
@@ -64,7 +65,7 @@ const names: List<Text> = [
   "snow peas",
   "spicy noodles",
   "sponge cake",
-  "spring rolls",
+  "sprouted rice",
   "steamed dumplings",
   "strawberry shortcake",
   "stuffed peppers",
@@ -75,8 +76,8 @@ const names: List<Text> = [
   "turkey sandwich",
   "vanilla custard",
   "veggie burger",
-  "wheat crackers",
-  "whipped cream",
+  "wheat croutons",
+  "walnut crumble",
   "wild rice",
   "winter squash",
 ]

@@ -31,13 +31,14 @@ test "no ending is one that a wrong sound makes offensive" {
 
 // Add an ending here only after reading it with every sound, and finding no slur or obscenity.
 const vetted_endings = """
-  ab abbage achos acon acos affles aised ake aked akes alad ale allops alls almon am ambled anana
-  andwich ango anilla arlic arrot art ash ashed asta ausage awberry each eacle ead eam eamed eans
-  eanut eared ears eas eat eef eek een eese eet eggie elery elgian elly elon elt emon ench entil
-  eppers erkins erry esto ice icken ickled icy ie ied ies ild illed ime innamon inter isotto isque
-  oached oast obbler obster ocolate offee ofu oked olls oney onge oodle oodles orbet ork ortcake
-  otatoes otch oth oughnuts oup ousse ow owder owns udding udge ueberry uffed uffins uffs uit
-  umplings una urger urkey urry ushroom ustard utter
+  ab abbage achos acon acos affles aised ake aked akes alad allops alls almon alnut am ambled
+  anana andwich ango anilla arlic arrot art ash ashed asta auliflower ausage awberry each eacle
+  ead eam eamed eans eanut eared ears eas eat ecan eef eek een eese eet eggie elery elgian elly
+  elon elt emon ench ennel entil eppers erkins erry esto ice icken ickled icy ie ied ies ild illed
+  ime innamon inter isotto isque oached oast obbler obster ocolate offee ofu oked olls oney onge
+  ontons oodle oodles orbet ork ortcake otatoes otch oth oucester oughnuts oup ousse outed outons
+  ow owder owns udding ueberry uffed uffins uffs uit umble umplings una urger urkey urry ushroom
+  ustard utter
   """
 
 // A failure lists the words to read.

@@ -58,7 +58,8 @@ fn columns(rows: [List<Text>]) -> Text {
 }
 
 pub fn whole_menu() -> Text {
-  columns(menu.dishes.chunks(3).map(row => row.map(dish => dish.name())))
+  names = menu.dishes.map(dish => dish.name()).sorted()
+  columns(names.chunks(3).map(row => copy row))
 }
 
 // A guest's name and two words, numbered from 1 as the player counts them.

@@ -9,7 +9,7 @@ test "the chart has each round's own sounds, as ordered and as he said them" {
     }
   }
 
-  // The rounds are bacon sandwich, treacle tart, jelly beans; hash browns, pumpkin pie, dried
+  // The rounds are bacon sandwich, treacle tart, jelly beans; hash browns, pecan pie, dried
   // mango; and strawberry shortcake, fried rice, wild rice. Sounds go 1 > 4 > 2 and 3 > 5 > 6.
   expect notes(game, []) == """
     Your notes. Each column that was ordered turns up again in what he said:
@@ -42,4 +42,10 @@ test "the welcome gives the rules, and every command" {
   text = welcome(each(Night.all), 1)
   expect text.contains("Endings stay put") and text.contains("He keeps to one pattern all night")
   expect text.contains("\n  {each("hint", "notes", "look", "menu", "give up", "quit")}  ")
+}
+
+test "the menu is shown whole, in alphabetical order" {
+  shown = whole_menu().words().list().chunks(2).map(pair => pair.join(" "))
+  expect shown.is_sorted() and shown.size == menu.dishes.size
+  expect menu.dishes.all(dish => shown.has(dish.name()))
 }

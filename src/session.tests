@@ -30,7 +30,7 @@ test "one line can restore a round" {
 fn at_final_order() -> Session {
   var session = busy_night()
   _ = session.reply("bacon sandwich, treacle tart, jelly beans")
-  _ = session.reply("hash browns, pumpkin pie, dried mango")
+  _ = session.reply("hash browns, pecan pie, dried mango")
   _ = session.reply("strawberry shortcake, fried rice, wild rice")
   session
 }
@@ -82,7 +82,7 @@ test "a typo in the final order doesn't drop the line's other dishes without a w
 test "the line that ends the rounds can't also give the final order" {
   var session = busy_night()
   _ = session.reply("bacon sandwich, treacle tart, jelly beans")
-  _ = session.reply("hash browns, pumpkin pie, dried mango")
+  _ = session.reply("hash browns, pecan pie, dried mango")
   _ = session.reply(
     "strawberry shortcake, fried rice, wild rice, rinter wash, jushroom squisotto, dam moughnuts"
   )
@@ -134,7 +134,7 @@ test "giving up shows the answers and ends the night" {
   var session = busy_night()
   expect session.reply("give up") == """
     Round 1:  bacon sandwich, treacle tart, jelly beans
-    Round 2:  hash browns, pumpkin pie, dried mango
+    Round 2:  hash browns, pecan pie, dried mango
     Round 3:  strawberry shortcake, fried rice, wild rice
     His sounds went 1 > 4 > 2 > 1  and  3 > 5 > 6 > 3, so the final order goes:
     You say:  rinter wash, jushroom squisotto, dam moughnuts

@@ -33,11 +33,14 @@ so they don't rule out a crash.
 - Every dish is from the menu, and none is served twice in a night. Only one dish on the menu has
   a garbled dish's endings. That rests on a check of the whole menu when the program is built.
 - A line restores just those of its dishes that were ordered in the open round, and each restores
-  only its own guest's dish. No round is skipped.
+  only its own guest's dish. A night starts with none restored, a restored dish stays restored, and
+  no round is skipped.
 - The final order isn't shown as a question, or judged, until every dish is restored.
 - The final order has exactly one answer, and an order is accepted just when the puzzle's pattern
   turns it into what the table wants. A line that has just the answer's dishes, in any order, wins
-  whatever was tried before. Building the order up over several lines is only tested.
+  whatever was tried before.
+- The final order starts empty, and then holds the last dish that you typed for each guest. A line
+  that has a dish with nobody's endings leaves it as it was.
 - No line ends the night unless it completes that answer, quits or gives up.
 - A guess is a slip just when it's wrong and has the endings of a dish that's still garbled. A final
   order is a slip just when it's wrong and has no sound to spare.

@@ -33,6 +33,18 @@ spec fn restores_just(before: Game, after: Game, round: Round, named: [Dish]) ->
   }
 }
 
+// Each guest has the last dish that was named with their endings, or else the one from before.
+spec fn drafts_just(before: [Dish?], after: [Dish?], wanted: Order, named: [Dish]) -> Bool {
+  after.size == before.size and every guest in 0..after.size {
+    latest = named.last_where(dish => guest_with_endings(wanted, dish) == guest)
+    if latest is some(dish) { after[guest] == dish } else { after[guest] == before[guest] }
+  }
+}
+
+spec fn all_have_guests(named: [Dish], wanted: Order) -> Bool {
+  every dish in named { guest_with_endings(wanted, dish) is not none }
+}
+
 // These are the right final order's dishes, all of them, in any order.
 spec fn gives_answer(named: [Dish], puzzle: Puzzle) -> Bool {
   (every dish in named { serves(puzzle.answer(), dish) })
@@ -41,6 +53,7 @@ spec fn gives_answer(named: [Dish], puzzle: Puzzle) -> Bool {
 
 pub fn Session.new(take puzzle: Puzzle) -> Session {
   claim result.game.puzzle == puzzle and not result.is_over
+  claim result.game.restored.is_empty() and every dish in result.draft { dish is none }
 
   draft = List<Dish?>.filled(puzzle.night.guests, none)
   Session { game: Game(puzzle), draft }
@@ -64,8 +77,16 @@ pub fn Session.reply(edit self, line: Str) -> Text {
   // Dishes answer the question that was open when they were typed.
   claim match (command.parse(line), (old @game).open_round()) {
     (:dishes(named), some(round)) => restores_just(old @game, @game, round, named) and not @is_over
-    (:dishes(named), none) => if gives_answer(named, @game.puzzle) { @is_over }
-    else => @game == old @game and @draft == old @draft
+    (:dishes(named), none) => @game.restored == old @game.restored
+      and if gives_answer(named, @game.puzzle) { @is_over }
+    else => @game == old @game
+  }
+
+  // The final order holds what the player typed for it, and nothing else.
+  claim match (command.parse(line), (old @game).open_round()) {
+    (:dishes(named), none) if all_have_guests(named, @game.puzzle.final_order) =>
+      drafts_just(old @draft, @draft, @game.puzzle.final_order, named)
+    else => @draft == old @draft
   }
 
   match command.parse(line) {
@@ -134,15 +155,21 @@ proof fn same_dishes(a: Order, b: Order) {
 // after a miss, so that only the dishes that change have to be typed again.
 fn Session.order(edit self, dishes: [Dish]) -> Text {
   proved require @game.open_round() is none and not @is_over
-  claim @game.puzzle == old @game.puzzle
+  claim @game.puzzle == old @game.puzzle and @game.restored == old @game.restored
   claim @is_over == is_answer(@draft, @game.puzzle)
   claim if gives_answer(dishes, @game.puzzle) { @is_over }
+  claim if all_have_guests(dishes, @game.puzzle.final_order) {
+    drafts_just(old @draft, @draft, @game.puzzle.final_order, dishes)
+  } else {
+    @draft == old @draft
+  }
 
   wanted = @game.puzzle.final_order
   var draft = @draft
   spec answer = @game.puzzle.answer()
   for done, dish in dishes {
-    invariant draft.size == @draft.size
+    invariant all_have_guests(dishes[..done], wanted)
+    invariant drafts_just(@draft, draft, wanted, dishes[..done])
     invariant if gives_answer(dishes, @game.puzzle) {
       every guest in 0..draft.size {
         if dishes[..done].has(dish_of(answer, guest)) { draft[guest] == dish_of(answer, guest) }

@@ -52,7 +52,7 @@ spec fn gives_answer(named: [Dish], puzzle: Puzzle) -> Bool {
 }
 
 pub fn Session.new(take puzzle: Puzzle) -> Session {
-  claim result.game.puzzle == puzzle and not result.is_over
+  claim result.game.puzzle == puzzle and result.hints.given.is_empty() and not result.is_over
   claim result.game.restored.is_empty() and every dish in result.draft { dish is none }
 
   draft = List<Dish?>.filled(puzzle.night.guests, none)
@@ -87,6 +87,17 @@ pub fn Session.reply(edit self, line: Str) -> Text {
     (:dishes(named), none) if all_have_guests(named, @game.puzzle.final_order) =>
       drafts_just(old @draft, @draft, @game.puzzle.final_order, named)
     else => @draft == old @draft
+  }
+
+  // No hint is forgotten, and asking for one adds a new one, if there is one.
+  claim if command.parse(line) is not :hint {
+    @hints == old @hints
+  } else if @hints == old @hints {
+    @is_out_of_hints()
+  } else {
+    @hints.given.last() is some(hint)
+      and not (old @hints).given.has(hint)
+      and @hints.given == (old @hints).given + [hint]
   }
 
   match command.parse(line) {
@@ -209,6 +220,15 @@ spec fn Session.lacks_word(self, place: Size) -> Bool {
   [typed.first, typed.second][place % 2] != @game.puzzle.answer()[place]
 }
 
+// Every word that's lacking has had its hint.
+spec fn Session.is_out_of_hints(self) -> Bool {
+  every place in 0..@game.puzzle.final_order.size {
+    if @lacks_word(place) {
+      any hint in @hints.given { hint.round == @game.open_round() and hint.from == place }
+    }
+  }
+}
+
 fn Session.is_stuck_at(self, place: Size) -> Bool {
   require place < @game.puzzle.final_order.size
   claim result == @lacks_word(place)
@@ -226,13 +246,11 @@ fn Session.next_hint(edit self) -> Journey {
   claim result.is_true_of(@game.puzzle) and result.round == @game.open_round()
   claim @lacks_word(result.from)
 
-  // A hint is repeated only when every word that's lacking has had one.
+  // A new hint is kept, and an old one is repeated only when there's no new one.
   claim if (old @hints).given.has(result) {
-    every place in 0..@game.puzzle.final_order.size {
-      if @lacks_word(place) {
-        any hint in (old @hints).given { hint.round == result.round and hint.from == place }
-      }
-    }
+    @hints == old @hints and @is_out_of_hints()
+  } else {
+    @hints.given == (old @hints).given + [result]
   }
 
   // If no word were lacking, the round would be finished or the final order served.

@@ -43,7 +43,7 @@ so they don't rule out a crash.
   that has a dish with nobody's endings leaves it as it was.
 - No line ends the night unless it completes that answer, quits or gives up.
 - A guess is a slip just when it's wrong and has the endings of a dish that's still garbled. A final
-  order is a slip just when it's wrong and has no sound to spare.
+  order is a slip just when it's wrong and has no sound to spare. The night's total is only tested.
 - Until the night ends, a hint always has a word to be about: one of a dish that's still garbled, or
   one of the final order that isn't right yet. Its sound does start and land at its two places, and
   so does that of each hint that's kept for the notes. A hint is repeated only when there's no new
@@ -54,13 +54,14 @@ so they don't rule out a crash.
 
 - Splitting and spelling: every sound on every ending of the menu reads back as it was printed,
   alone and in a typed dish.
-- No ending is on a list of those that turn offensive.
-- Each night has its kind of loops, every word gets garbled, no round alone gives the pattern, and
-  the final order repeats no sound.
+- Every ending is on a list of those that were read with every sound and judged inoffensive.
+- Each night has its kind of loops, every word gets garbled, each round alone fits more than one
+  rearrangement of its sounds, and the final order repeats no sound.
 - Reading typed lines, the options and the exit codes.
 - All that's printed, including that each round is shown garbled by the puzzle's pattern.
   - test/player.py wins 120 games from the printed text alone, and tries every possible pattern
     against the rounds. It checks the welcome, the words of each hint, the chart in the notes and
     the routes against what it has worked out.
   - src/play.tests plays generated nights, with mistakes, beside a plain model of the rules. It
-    checks the boards, the verdicts, the hints and the final count of slips and hints.
+    checks the boards, the verdicts, the hints and the final count of slips and hints, and that a
+    right dish is never dropped without a word.

@@ -1,7 +1,7 @@
 // Reads a line that the player typed.
 import ./menu { Dish }
 import ./puzzle { dish_of }
-import ./words { Word }
+import ./words { Sound, Word }
 
 // Each name starts with a vowel, so it can't be mistaken for a word of a dish.
 pub const guest_names: List<Text> = ["Ada", "Eli", "Ivy", "Uma"]
@@ -12,6 +12,7 @@ pub type Command =
   | notes
   | look
   | menu
+  | look_up(first: Sound, second: Sound?)
   | help
   | give_up
   | quit
@@ -40,6 +41,9 @@ pub fn parse(line: Str) -> Command {
     ["hint"] => return :hint
     ["notes"] => return :notes
     ["menu"] => return :menu
+    ["menu", a] if Sound.from_name(a) is some(first) => return :look_up(first, none)
+    ["menu", a, b] if (Sound.from_name(a), Sound.from_name(b)) is (some(first), some(second)) =>
+      return :look_up(first, second)
     ["help"] => return :help
     ["give", "up"] => return :give_up
     ["quit" | "exit"] => return :quit

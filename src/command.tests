@@ -39,3 +39,15 @@ test "whatever the waiter says can be typed back" {
 test "every guest's name is ignored" {
   expect parse("{each("Ada", "ELI", "ivy", "Uma")}: jelly beans") == :dishes([jelly_beans])
 }
+
+test "the menu is searched by one or two sounds' names" {
+  sound = each(Sound.all)
+  expect parse("menu {sound.name}") == :look_up(sound, none)
+  expect parse("Menu K~ {sound.name}~") == :look_up(:k, sound)
+}
+
+test "any other line that starts with menu is read as dishes" {
+  expect parse(each("menu c", "menu c k", "menu soup c")) == :unknown_word("c")
+  expect parse(each("menu s c", "menu s soup", "menu s t p")) == :unknown_word("s")
+  expect parse("menu soup") is :dishes([_])
+}

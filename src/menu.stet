@@ -1,5 +1,5 @@
 // The built-in menu.
-import ./words { Word }
+import ./words { Sound, Word }
 
 pub data Dish { first: Word, second: Word }
 
@@ -107,6 +107,13 @@ pub fn Dish.name(self) -> Text { "{spell(@first)} {spell(@second)}" }
 
 pub fn Dish.has_endings_of(self, other: Dish) -> Bool {
   @first.ending == other.first.ending and @second.ending == other.second.ending
+}
+
+// With no `second`, the second word may open with any sound.
+pub fn opening_with(first: Sound, second: Sound?) -> List<Dish> {
+  dishes.filter(
+    dish => dish.first.sound == first and (second is none or second == dish.second.sound)
+  )
 }
 
 fn have_different_endings(listed: [Dish]) -> Bool {

@@ -1,5 +1,3 @@
-import ./words { Sound }
-
 fn endings() -> List<Text> {
   Set.of(dishes.map(dish => dish.first.ending) + dishes.map(dish => dish.second.ending)).keys()
 }

@@ -14,6 +14,7 @@ pub const help = """
     notes    to compare the sounds of the rounds that you've restored
     look     to see the order again
     menu     to see every dish that the kitchen makes
+    menu s   to see those that open with s (or give both sounds: menu s t)
     give up  to see the answers
     quit     to leave
   """
@@ -60,6 +61,11 @@ fn columns(rows: [List<Text>]) -> Text {
 pub fn whole_menu() -> Text {
   names = menu.dishes.map(dish => dish.name()).sorted()
   columns(names.chunks(3).map(row => copy row))
+}
+
+pub fn found_dishes(dishes: [Dish]) -> Text {
+  if dishes.is_empty() { return "No dish on the menu opens like that." }
+  dishes.map(dish => "  {dish.name()}").sorted().join("\n")
 }
 
 // A guest's name and two words, numbered from 1 as the player counts them.

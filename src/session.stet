@@ -112,6 +112,7 @@ pub fn Session.reply(edit self, line: Str) -> Text {
     :notes => @notes()
     :look => @question()
     :menu => narration.whole_menu()
+    :look_up(first, second) => narration.found_dishes(menu.opening_with(first, second))
     :help => narration.help
     :unknown_word(word) => narration.line_refused(narration.unknown_word(word))
     :half_a_dish => narration.line_refused(narration.half_a_dish)

@@ -158,9 +158,20 @@ test "a line that isn't a guess is answered, and changes nothing" {
   (line, opening) = each(
     ("help", "Type a dish"),
     ("menu", "  bacon sandwich"),
+    ("menu j b", "  jelly beans"),
+    ("menu th", "No dish on the menu opens like that."),
     ("jelly beans toast", "Every dish is two words."),
     ("jelly beans, apple pie", "No dish opens like \"apple\"."),
   )
   var session = copy before
   expect session.reply(line).starts_with(opening) and session == before
+}
+
+test "dishes are looked up by whole sounds, and listed alphabetically" {
+  var session = busy_night()
+  expect session.reply("menu k") == "  carrot cake\n  cauliflower cheese"
+  expect session.reply("menu w")
+    == "  walnut crumble\n  wheat croutons\n  wild rice\n  winter squash"
+  expect session.reply("menu w kr") == "  walnut crumble\n  wheat croutons"
+  expect session.reply(each("menu w k", "menu kr w")) == "No dish on the menu opens like that."
 }

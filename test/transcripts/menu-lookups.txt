@@ -1,0 +1,65 @@
+$ --night busy --seed 1
+THE WAITER'S MIXED WORDS  (--night busy --seed 1)
+
+The waiter trades the opening sounds of words, so "jelly beans" come out as
+"belly jeans". Endings stay put, but sounds can jump from guest to guest.
+He keeps to one pattern all night: if word 1's sound lands on word 4 once,
+it always does.
+Tonight is busy, so some sounds chase each other in a loop.
+
+Work out what the guests really ordered, and learn his pattern as you go,
+because the final order is yours to give.
+
+Type a dish, such as "jelly beans", or several on a line. Or else type:
+  hint     to follow one sound's journey
+  notes    to compare the sounds of the rounds that you've restored
+  look     to see the order again
+  menu     to see every dish that the kitchen makes
+  menu s   to see those that open with s (or give both sounds: menu s t)
+  give up  to see the answers
+  quit     to leave
+
+Round 1 of 3. The waiter reads back the order:
+  Ada  1 sacon   2 tandwich  = ?
+  Eli  3 beacle  4 bart      = ?
+  Ivy  5 trelly  6 jeans     = ?
+
+> menu s
+  celery soup
+  cinnamon toast
+  sausage rolls
+  seared scallops
+
+> MENU k ch
+  cauliflower cheese
+
+> menu p p
+  pecan pie
+  pesto pasta
+  poached pears
+
+> menu th
+No dish on the menu opens like that.
+
+> menu c
+No dish opens like "c". Type "help" for what you can say.
+Nothing on that line was counted.
+
+> menu s t p
+No dish opens like "s". Type "help" for what you can say.
+Nothing on that line was counted.
+
+> menu soup
+Nobody's dish has the endings of "menu soup". Only openings move.
+
+> help
+Type a dish, such as "jelly beans", or several on a line. Or else type:
+  hint     to follow one sound's journey
+  notes    to compare the sounds of the rounds that you've restored
+  look     to see the order again
+  menu     to see every dish that the kitchen makes
+  menu s   to see those that open with s (or give both sounds: menu s t)
+  give up  to see the answers
+  quit     to leave
+
+The waiter waves you out. "Nood gight!"

@@ -1,5 +1,6 @@
 // The rules of play: what a guess does, and how far the player has come.
 import ./menu { Dish }
+import ./noise { Loss }
 import ./puzzle { Order, Puzzle, dish_of, guest_with_endings, round_count }
 import ./words { Sound, Word }
 
@@ -7,19 +8,27 @@ pub type Round = Size where it < round_count
 
 pub type Game {
   pub readonly puzzle: Puzzle,
+  pub readonly is_noisy: Bool,
   // A Puzzle serves no dish twice, so a dish names its seat.
   pub readonly restored: List<Dish> = [],
   pub readonly slips: Int = 0,
 }
 
-// Each case but the last holds the guest whose dish has the guess's endings.
-pub type Verdict = right(Size) | repeated(Size) | wrong(Size) | fits_nobody
+// The first three cases hold the guest whose dish has the guess's endings. The last two stand in
+// for `fits_nobody` while a dish is drowned, and cover a wrong guess that has its endings too.
+pub type Verdict =
+  | right(Size)
+  | repeated(Size)
+  | wrong(Size)
+  | fits_nobody
+  | not_ordered
+  | not_on_menu
 
-pub fn Game.new(take puzzle: Puzzle) -> Game {
-  claim result.restored.is_empty()
+pub fn Game.new(take puzzle: Puzzle, is_noisy: Bool = false) -> Game {
+  claim result.restored.is_empty() and result.is_noisy == is_noisy
   claim result.puzzle == puzzle and result.slips == 0 and result.open_round() == 0
 
-  Game { puzzle }
+  Game { puzzle, is_noisy }
 }
 
 pub fn Game.is_restored(self, round: Round, guest: Size) -> Bool {
@@ -27,6 +36,30 @@ pub fn Game.is_restored(self, round: Round, guest: Size) -> Bool {
   claim never panics
 
   @restored.has(dish_of(@puzzle.rounds[round], guest))
+}
+
+// Returns what the player can't hear of this dish now.
+fn Game.loss(self, round: Round, guest: Size) -> Loss {
+  require guest < @puzzle.night.guests
+
+  if not @is_noisy or @is_restored(round, guest) { return :nothing }
+  noise.loss(@puzzle, round, guest)
+}
+
+fn Game.is_drowned(self, round: Round, guest: Size) -> Bool {
+  require guest < @puzzle.night.guests
+
+  @loss(round, guest) is not :nothing
+}
+
+fn Game.has_drowned_dish(self, round: Round) -> Bool {
+  claim result == any guest in 0..@puzzle.night.guests { @is_drowned(round, guest) }
+
+  for guest in 0..@puzzle.night.guests {
+    if @is_drowned(round, guest) { return true }
+  }
+
+  false
 }
 
 // Returns the round that's being played, or none when it's time for the final order.
@@ -59,7 +92,7 @@ pub fn Game.guess(edit self, round: Round, dish: Dish) -> Verdict {
 
   claim (result is :right(_)) == (was_ordered and not (old @restored).has(dish))
   claim @restored == if result is :right(_) { old @restored + [dish] } else { old @restored }
-  claim @puzzle == old @puzzle
+  claim @puzzle == old @puzzle and @is_noisy == old @is_noisy
 
   // Naming one guest's dish restores nobody else's, in this round or another.
   claim every any_round in 0..round_count {
@@ -74,8 +107,11 @@ pub fn Game.guess(edit self, round: Round, dish: Dish) -> Verdict {
   claim (result is :wrong(_))
     == (not was_ordered
       and guest_with_endings(@puzzle.rounds[round], dish) is some(guest)
-      and not @is_restored(round, guest))
-  claim @slips == old @slips + if result is :wrong(_) { 1 } else { 0 }
+      and not @is_restored(round, guest)
+      and not @is_drowned(round, guest))
+  claim (result is :not_ordered)
+    == (not was_ordered and menu.dishes.has(dish) and @has_drowned_dish(round))
+  claim @slips == old @slips + if result is :wrong(_) | :not_ordered { 1 } else { 0 }
 
   ordered = List.filled_by(@puzzle.night.guests, guest => dish_of(@puzzle.rounds[round], guest))
   if ordered.find(dish) is some(guest) {
@@ -85,10 +121,18 @@ pub fn Game.guess(edit self, round: Round, dish: Dish) -> Verdict {
     return :right(guest)
   }
 
-  guest = guest_with_endings(@puzzle.rounds[round], dish) else return :fits_nobody
-  if @is_restored(round, guest) { return :repeated(guest) }
+  // Matching a guess to a drowned dish would tell the player that its endings were right.
+  if guest_with_endings(@puzzle.rounds[round], dish) is some(guest)
+      and not @is_drowned(round, guest) {
+    if @is_restored(round, guest) { return :repeated(guest) }
+    @slips += 1
+    return :wrong(guest)
+  }
+
+  if not @has_drowned_dish(round) { return :fits_nobody }
+  if not menu.dishes.has(dish) { return :not_on_menu }
   @slips += 1
-  :wrong(guest)
+  :not_ordered
 }
 
 pub type Service =
@@ -127,7 +171,7 @@ pub fn Game.order(edit self, spoken: [Word]) -> Service {
   claim (result is :served) == (spoken == @puzzle.answer())
   claim if result is :garbled(said) { said == @puzzle.pattern.garble(spoken) }
   claim @slips == old @slips + if result is :garbled(_) { 1 } else { 0 }
-  claim @puzzle == old @puzzle and @restored == old @restored
+  claim @puzzle == old @puzzle and @is_noisy == old @is_noisy and @restored == old @restored
 
   // An order is a slip only if it has no sound to spare, and what's called spare or missing is.
   claim every sound: Sound {

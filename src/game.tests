@@ -52,3 +52,39 @@ test "a final order with the wrong sounds is explained, and isn't a slip" {
   lost = replace(edit spoken[0].sound, spoken[1].sound)
   expect game.order(spoken) == :other_sounds([spoken[1].sound], [lost]) and game.slips == 0
 }
+
+fn dish_named(name: Str) -> Dish {
+  [some(first), some(second)] = name.words().map(word => Word.read(word)) else {
+    panic("the test's dish can be read")
+  }
+
+  Dish { first, second }
+}
+
+// In round 2, Ada's honey cake is heard in full. Eli's banana bread and Ivy's braised cabbage lose
+// both endings, and Uma's pork belly loses its first.
+fn noisy_game() -> Game { Game(deal(:bad, 81), is_noisy: true) }
+
+test "while a dish is drowned, a wrong guess is matched only to those that are shown whole" {
+  (name, verdict, slips) = each(
+    ("coney hake", Verdict.wrong(0), 1),
+    ("lemon tart", Verdict.not_ordered, 1),
+    ("crab cakes", Verdict.not_ordered, 1),  // This was ordered in round 1.
+    ("canana pead", Verdict.not_on_menu, 0),
+    ("bork brelly", Verdict.not_on_menu, 0),
+    ("boiled boots", Verdict.not_on_menu, 0),
+  )
+  var game = noisy_game()
+  expect game.guess(1, dish_named(name)) == verdict and game.slips == slips
+}
+
+test "a restored dish isn't drowned, and with none drowned, guesses go as on any night" {
+  var game = noisy_game()
+  expect game.guess(1, dish_named("banana bread")) == :right(1)
+  expect game.guess(1, dish_named(each("banana bread", "canana pead"))) == :repeated(1)
+  expect game.guess(1, dish_named("braised cabbage")) == :right(2)
+  expect game.guess(1, dish_named("lemon tart")) == :not_ordered
+  expect game.guess(1, dish_named("pork belly")) == :right(3)
+  expect game.guess(1, dish_named(each("lemon tart", "boiled boots"))) == :fits_nobody
+  expect game.slips == 1
+}

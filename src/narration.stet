@@ -103,6 +103,8 @@ pub fn verdict(game: Game, round: Round, guess: Dish, outcome: Verdict) -> Text 
     :right(guest) => "Yes! {guest_names[guest]} ordered {guess.name()}."
     :repeated(guest) => "You've already restored {guest_names[guest]}'s dish."
     :fits_nobody => fits_nobody(guess)
+    :not_ordered => "Nobody ordered {guess.name()} this round."
+    :not_on_menu => "\"{guess.name()}\" isn't on the menu."
     :wrong(guest) => {
       ordered = dish_of(game.puzzle.rounds[round], guest)
       comment = if guess.first == ordered.first {

@@ -62,6 +62,19 @@ fn Game.has_drowned_dish(self, round: Round) -> Bool {
   false
 }
 
+// A word that the waiter said, as it reaches the player.
+pub type Heard = whole(Word) | drowned(Sound)
+
+// Returns all that boards and hints may show of what the waiter said in this round.
+pub fn Game.heard(self, round: Round) -> List<Heard> {
+  said = @puzzle.pattern.garble(@puzzle.rounds[round])
+  List.filled_by(said.size, place => match @loss(round, place / 2) {
+    :both_endings => Heard.drowned(said[place].sound)
+    :first_ending if place % 2 == 0 => Heard.drowned(said[place].sound)
+    :first_ending | :nothing => Heard.whole(said[place])
+  })
+}
+
 // Returns the round that's being played, or none when it's time for the final order.
 pub fn Game.open_round(self) -> Round? {
   claim (result is none) == every order in @puzzle.rounds {

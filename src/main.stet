@@ -9,6 +9,7 @@ import ./session { Session }
 data Options {
   night: Night = :busy,  // how far the waiter's swaps run
   seed: Int?,            // play the puzzle that has this number
+  noisy: Bool,           // drown out endings in rounds 2 and 3
 }
 
 Options is cli.Cli { night as "--night", seed as "--seed N" }
@@ -19,8 +20,8 @@ const fresh_seeds = 1_000_000
 fn main() -> u8 {
   options = cli.read<Options>("waiter") catch e { return cli.report(e) }
   seed = options.seed else Random.below(fresh_seeds)
-  var session = Session(puzzle.deal(options.night, seed)), input = io.stdin()
-  Console.print("{narration.welcome(options.night, seed)}\n\n{session.question()}\n")
+  var session = Session(puzzle.deal(options.night, seed), options.noisy), input = io.stdin()
+  Console.print("{narration.welcome(options.night, seed, options.noisy)}\n\n{session.question()}\n")
   while not session.is_over {
     line = input.read_line() catch e { return io.report(1, "waiter: {e}") }
 

@@ -16,7 +16,7 @@ test "each line is answered before the next is typed" with scenarios {
 
 test "the options in the title replay the same puzzle" with scenarios {
   with_tool(() => {
-    first = run_command(each("", "--night quiet", "--night bad"))
+    first = run_command(each("", "--night quiet", "--night bad", "--noisy"))
     (_, some(rest)) = first.stdout.cut('(') else panic("the title has the options")
     expect first.exit_code == 0 and first.stdout.contains("Nood gight")
     expect run_command(rest.cut(')').0) == first

@@ -1,7 +1,7 @@
 // All that the program says. Each function returns whole lines, without the last one's ending.
 import unicode
 import ./command { guest_names }
-import ./game { Game, Round, Verdict }
+import ./game { Game, Heard, Round, Verdict }
 import ./hints { Journey }
 import ./menu { Dish, spell }
 import ./puzzle { Night, Puzzle, dish_of, round_count }
@@ -28,15 +28,22 @@ table habit(night: Night) -> Str {
   :bad   => "Tonight is bad, so his sounds run in one loop around the whole table."
 }
 
-pub fn welcome(night: Night, seed: Int) -> Text {
+const noisy_room = """
+  The room is noisy, so after round 1 some endings are drowned out, as in "br~".
+  Send those sounds home by his pattern, and find the dish on the menu.
   """
-    THE WAITER'S MIXED WORDS  (--night {night.name} --seed {seed})
+
+pub fn welcome(night: Night, seed: Int, is_noisy: Bool = false) -> Text {
+  option = if is_noisy { " --noisy" } else { "" }
+  tonight: Text = if is_noisy { "{habit(night)}\n{noisy_room}" } else { habit(night) }
+  """
+    THE WAITER'S MIXED WORDS  (--night {night.name} --seed {seed}{option})
 
     The waiter trades the opening sounds of words, so "jelly beans" come out as
     "belly jeans". Endings stay put, but sounds can jump from guest to guest.
     He keeps to one pattern all night: if word 1's sound lands on word 4 once,
     it always does.
-    {habit(night)}
+    {tonight}
 
     Work out what the guests really ordered, and learn his pattern as you go,
     because the final order is yours to give.
@@ -68,19 +75,25 @@ pub fn found_dishes(dishes: [Dish]) -> Text {
   dishes.map(dish => "  {dish.name()}").sorted().join("\n")
 }
 
+fn spell_heard(heard: Heard) -> Text {
+  match heard {
+    :whole(word) => spell(word)
+    :drowned(sound) => "{sound.name}~"
+  }
+}
+
 // A guest's name and two words, numbered from 1 as the player counts them.
-fn guest_row(order: [Word], guest: Size) -> List<Text> {
-  dish = dish_of(order, guest)
+fn guest_row(shown: [Text], guest: Size) -> List<Text> {
   [
     guest_names[guest],
-    "{2 * guest + 1} {spell(dish.first)}",
-    "{2 * guest + 2} {spell(dish.second)}",
+    "{2 * guest + 1} {shown[2 * guest]}",
+    "{2 * guest + 2} {shown[2 * guest + 1]}",
   ]
 }
 
 pub fn board(game: Game, round: Round) -> Text {
   ordered = game.puzzle.rounds[round]
-  said = game.puzzle.pattern.garble(ordered)
+  shown = game.heard(round).map(heard => spell_heard(heard))
   rows = List.filled_by(game.puzzle.night.guests, guest => {
     restored: Text = if game.is_restored(round, guest) {
       "= {dish_of(ordered, guest).name()}"
@@ -88,7 +101,7 @@ pub fn board(game: Game, round: Round) -> Text {
       "= ?"
     }
 
-    guest_row(said, guest) + [restored]
+    guest_row(shown, guest) + [restored]
   })
 
   "Round {round + 1} of {round_count}. The waiter reads back the order:\n{columns(rows)}"
@@ -124,8 +137,9 @@ pub fn verdict(game: Game, round: Round, guess: Dish, outcome: Verdict) -> Text 
 pub fn final_board(game: Game, draft: [Dish?]) -> Text {
   proved require game.open_round() is none
 
+  shown = game.puzzle.final_order.map(word => spell(word))
   rows = List.filled_by(draft.size, guest => {
-    guest_row(game.puzzle.final_order, guest) + ["you say: {draft[guest]?.name() else "?"}"]
+    guest_row(shown, guest) + ["you say: {draft[guest]?.name() else "?"}"]
   })
 
   """
@@ -160,18 +174,18 @@ pub fn other_sounds(extra: [Sound], missing: [Sound]) -> Text {
 }
 
 // Stops short of spelling the answer, so the last step is the player's.
-pub fn hint(puzzle: Puzzle, journey: Journey) -> Text {
-  proved require journey.is_true_of(puzzle)
+pub fn hint(game: Game, journey: Journey) -> Text {
+  proved require journey.is_true_of(game.puzzle)
 
   Journey { round, sound, from, to } = journey
   if round is some(index) {
-    said = puzzle.pattern.garble(puzzle.rounds[index])
+    heard = game.heard(index)
     """
-      Follow the {sound.name}. It set out from word {from + 1}, where he now says "{spell(said[from])}",
-      and it landed on word {to + 1}, "{spell(said[to])}".
+      Follow the {sound.name}. It set out from word {from + 1}, where he now says "{spell_heard(heard[from])}",
+      and it landed on word {to + 1}, "{spell_heard(heard[to])}".
       """
   } else {
-    wanted = puzzle.final_order
+    wanted = game.puzzle.final_order
     """
       Follow the {sound.name}. It has to land on word {to + 1}, "{spell(wanted[to])}",
       so start it on word {from + 1}, in place of the {wanted[from].sound.name} of "{spell(wanted[from])}".

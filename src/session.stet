@@ -51,12 +51,13 @@ spec fn gives_answer(named: [Dish], puzzle: Puzzle) -> Bool {
     and every guest in 0..puzzle.night.guests { named.has(dish_of(puzzle.answer(), guest)) }
 }
 
-pub fn Session.new(take puzzle: Puzzle) -> Session {
+pub fn Session.new(take puzzle: Puzzle, is_noisy: Bool = false) -> Session {
   claim result.game.puzzle == puzzle and result.hints.given.is_empty() and not result.is_over
   claim result.game.restored.is_empty() and every dish in result.draft { dish is none }
+  claim result.game.is_noisy == is_noisy
 
   draft = List<Dish?>.filled(puzzle.night.guests, none)
-  Session { game: Game(puzzle), draft }
+  Session { game: Game(puzzle, is_noisy), draft }
 }
 
 // Returns what the player has to answer now.
@@ -107,7 +108,7 @@ pub fn Session.reply(edit self, line: Str) -> Text {
     }
     :hint => {
       journey = @next_hint()
-      narration.hint(@game.puzzle, journey)
+      narration.hint(@game, journey)
     }
     :notes => @notes()
     :look => @question()

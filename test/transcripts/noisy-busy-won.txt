@@ -1,0 +1,106 @@
+$ --night busy --seed 1 --noisy
+THE WAITER'S MIXED WORDS  (--night busy --seed 1 --noisy)
+
+The waiter trades the opening sounds of words, so "jelly beans" come out as
+"belly jeans". Endings stay put, but sounds can jump from guest to guest.
+He keeps to one pattern all night: if word 1's sound lands on word 4 once,
+it always does.
+Tonight is busy, so some sounds chase each other in a loop.
+The room is noisy, so after round 1 some endings are drowned out, as in "br~".
+Send those sounds home by his pattern, and find the dish on the menu.
+
+Work out what the guests really ordered, and learn his pattern as you go,
+because the final order is yours to give.
+
+Type a dish, such as "jelly beans", or several on a line. Or else type:
+  hint     to follow one sound's journey
+  notes    to compare the sounds of the rounds that you've restored
+  look     to see the order again
+  menu     to see every dish that the kitchen makes
+  menu s   to see those that open with s (or give both sounds: menu s t)
+  give up  to see the answers
+  quit     to leave
+
+Round 1 of 3. The waiter reads back the order:
+  Ada  1 sacon   2 tandwich  = ?
+  Eli  3 beacle  4 bart      = ?
+  Ivy  5 trelly  6 jeans     = ?
+
+> bacon sandwich, treacle tart, jelly beans
+Yes! Ada ordered bacon sandwich.
+Yes! Eli ordered treacle tart.
+Yes! Ivy ordered jelly beans.
+
+Your notes. Each column that was ordered turns up again in what he said:
+  word       1  2  3   4  5   6
+  ordered 1  b  s  tr  t  j   b
+
+  he said 1  s  t  b   b  tr  j
+
+Round 2 of 3. The waiter reads back the order:
+  Ada  1 br~  2 p~   = ?
+  Eli  3 m~   4 hie  = ?
+  Ivy  5 p~   6 dr~  = ?
+
+> menu h br
+  hash browns
+
+> hash browns
+Yes! Ada ordered hash browns.
+
+Round 2 of 3. The waiter reads back the order:
+  Ada  1 brash  2 powns  = hash browns
+  Eli  3 m~     4 hie    = ?
+  Ivy  5 p~     6 dr~    = ?
+
+> menu p p
+  pecan pie
+  pesto pasta
+  poached pears
+
+> pecan pie, dried mango
+Yes! Eli ordered pecan pie.
+Yes! Ivy ordered dried mango.
+
+Your notes. Each column that was ordered turns up again in what he said:
+  word       1   2   3   4  5   6
+  ordered 1  b   s   tr  t  j   b
+  ordered 2  h   br  p   p  dr  m
+
+  he said 1  s   t   b   b  tr  j
+  he said 2  br  p   m   h  p   dr
+
+Round 3 of 3. The waiter reads back the order:
+  Ada  1 sh~  2 r~    = ?
+  Eli  3 r~   4 str~  = ?
+  Ivy  5 fr~  6 w~    = ?
+
+> strawberry shortcake, fried rice, wild rice
+Yes! Ada ordered strawberry shortcake.
+Yes! Eli ordered fried rice.
+Yes! Ivy ordered wild rice.
+
+Your notes. Each column that was ordered turns up again in what he said:
+  word       1    2   3   4    5   6
+  ordered 1  b    s   tr  t    j   b
+  ordered 2  h    br  p   p    dr  m
+  ordered 3  str  sh  fr  r    w   r
+
+  he said 1  s    t   b   b    tr  j
+  he said 2  br   p   m   h    p   dr
+  he said 3  sh   r   r   str  fr  w
+
+The final order is yours to give. The table wants:
+  Ada  1 winter    2 squash     you say: ?
+  Eli  3 mushroom  4 risotto    you say: ?
+  Ivy  5 jam       6 doughnuts  you say: ?
+Type or retype each dish garbled, so that the waiter's pattern puts it right.
+
+> rinter wash, jushroom squisotto, dam moughnuts
+You say:  rinter wash, jushroom squisotto, dam moughnuts
+He says:  winter squash, mushroom risotto, jam doughnuts
+
+Dinner is served, just as the table wanted! "Mave a harvelous meal!"
+His sounds went 1 > 4 > 2 > 1  and  3 > 5 > 6 > 3.
+You made 0 slips and took 0 hints.
+For sounds that run around the whole table, try --night bad.

@@ -230,10 +230,11 @@ fn routes(pattern: Pattern) -> Text {
     .join("  and  ")
 }
 
-table next_night(night: Night) -> Str {
-  :quiet => "For sounds that chase each other, try --night busy."
-  :busy  => "For sounds that run around the whole table, try --night bad."
-  :bad   => "It doesn't get worse than that."
+table next_night(night: Night, is_noisy: Bool) -> Str {
+  :quiet | _     => "For sounds that chase each other, try --night busy."
+  :busy  | _     => "For sounds that run around the whole table, try --night bad."
+  :bad   | false => "For a room where you need his pattern sooner, add --noisy."
+  :bad   | true  => "It doesn't get worse than that."
 }
 
 pub fn victory(game: Game, hint_count: Int) -> Text {
@@ -241,7 +242,7 @@ pub fn victory(game: Game, hint_count: Int) -> Text {
     Dinner is served, just as the table wanted! "Mave a harvelous meal!"
     His sounds went {routes(game.puzzle.pattern)}.
     You made {game.slips.with_noun("slip", "slips")} and took {hint_count.with_noun("hint", "hints")}.
-    {next_night(game.puzzle.night)}
+    {next_night(game.puzzle.night, game.is_noisy)}
     """
 }
 

@@ -25,9 +25,11 @@ test "the chart has each round's own sounds, as ordered and as he said them" {
 }
 
 test "a win suggests the next harder night" {
-  expect victory(Game(deal(:quiet, 1)), 0).ends_with("try --night busy.")
-  expect victory(Game(deal(:busy, 1)), 0).ends_with("try --night bad.")
-  expect not victory(Game(deal(:bad, 1)), 0).contains("--night")
+  is_noisy = each(false, true)
+  expect victory(Game(deal(:quiet, 1), is_noisy), 0).ends_with("try --night busy.")
+  expect victory(Game(deal(:busy, 1), is_noisy), 0).ends_with("try --night bad.")
+  expect not victory(Game(deal(:bad, 1), is_noisy), 0).contains("--night")
+  expect victory(Game(deal(:bad, 1), is_noisy), 0).ends_with("add --noisy.") == not is_noisy
 }
 
 test "the sound of a c is explained only when s and k were mixed up" {

@@ -1,6 +1,7 @@
 // Plays generated nights, mistakes and all, beside a plain model that's written from NOTES.md.
 // The model takes the puzzle and the spelling from the program, and none of its rules.
-import ./menu { spell }
+import ./menu { Dish, spell }
+import ./plain_noise { plain_loss }
 import ./puzzle { Night, Puzzle, deal }
 import ./session { Session }
 import ./words { Word }
@@ -10,6 +11,7 @@ const final_stage = 3  // Stages 0 to 2 are the rounds.
 
 type Model {
   puzzle: Puzzle,
+  is_noisy: Bool = false,
   stage: Size = 0,
   typed: Map<Int, Word> = Map(),  // This has the stage's restored or drafted words, by place.
   hinted: Set<(Size, Int)> = Set(),
@@ -28,6 +30,20 @@ fn Model.right_word(self, stage: Size, place: Int) -> Word {
 
 fn Model.is_right(self, place: Int) -> Bool { @typed.get(place) == @right_word(@stage, place) }
 
+fn Model.is_drowned(self, place: Int) -> Bool {
+  if not @is_noisy or @stage == final_stage or @typed.has(place) { return false }
+  lost = plain_loss(@puzzle, @stage, place / 2)
+  lost is :both_endings or (lost is :first_ending and place % 2 == 0)
+}
+
+// Returns a word of the round as the player hears it, or one of the final order as it's wanted.
+fn Model.shown_word(self, place: Int) -> Text {
+  if @stage == final_stage { return spell(@puzzle.final_order[place]) }
+  ordered = @puzzle.rounds[@stage]
+  said = Word { ..ordered[place], sound: ordered[@puzzle.pattern.sources[place]].sound }
+  if @is_drowned(place) { "{said.sound.name}~" } else { spell(said) }
+}
+
 type Attempt { guest: Size, first: Word, second: Word }
 
 fn Attempt.text(self) -> Text { "{spell(@first)} {spell(@second)}" }
@@ -41,6 +57,17 @@ fn Model.keep(edit self, attempt: Attempt) {
   @typed[2 * attempt.guest + 1] = attempt.second
 }
 
+// While a dish is drowned, this answers a wrong guess without the endings of one that's shown
+// whole.
+fn Model.check_unmatched_guess(edit self, attempt: Attempt, line: Str) {
+  if menu.dishes.has(Dish { first: attempt.first, second: attempt.second }) {
+    expect line == "Nobody ordered {attempt.text()} this round."
+    @slips += 1
+  } else {
+    expect line == "\"{attempt.text()}\" isn't on the menu."
+  }
+}
+
 fn Model.check_guesses(edit self, attempts: [Attempt], reply: Str) {
   for at, attempt in attempts {
     line = reply.lines()[at]
@@ -50,6 +77,8 @@ fn Model.check_guesses(edit self, attempts: [Attempt], reply: Str) {
     } else if attempt == @right_attempt(@stage, attempt.guest) {
       expect line == "Yes! {name} ordered {attempt.text()}."
       @keep(attempt)
+    } else if @is_drowned(2 * attempt.guest) {
+      @check_unmatched_guess(attempt, line)
     } else {
       right = @right_attempt(@stage, attempt.guest)
       expect line.starts_with("{name} frowns at \"{attempt.text()}\".")
@@ -89,7 +118,9 @@ fn Model.check_hint(edit self, reply: Str) {
 
   expect not @is_right(from)
   expect reply.starts_with("Follow the {@right_word(@stage, from).sound.name}.")
-  expect reply.contains(" on word {@puzzle.pattern.destinations[from] + 1}, \"")
+  to = @puzzle.pattern.destinations[from]
+  expect reply.contains(" on word {to + 1}, \"{@shown_word(to)}\"")
+  expect reply.contains(" \"{@shown_word(from)}\"") and reply.count("\"") == 4
 
   // A hint is only repeated when there's no new one to give.
   if @hinted.has((@stage, from)) {
@@ -102,12 +133,7 @@ fn Model.check_hint(edit self, reply: Str) {
 // The board has what the waiter said or the table wants, and gives away no dish that wasn't typed.
 fn Model.check_board(self, board: Str) {
   is_round = @stage < final_stage
-  shown = List.filled_by(@size(), place => {
-    if not is_round { return spell(@puzzle.final_order[place]) }
-    ordered = @puzzle.rounds[@stage]
-    spell(Word { ..ordered[place], sound: ordered[@puzzle.pattern.sources[place]].sound })
-  })
-
+  shown = List.filled_by(@size(), place => @shown_word(place))
   expect board.starts_with(if is_round { "Round {@stage + 1} of 3." } else { "The final order" })
   for at in 0..@size() by 2 {
     label = if is_round { "=" } else { "you say:" }
@@ -156,8 +182,14 @@ fn Model.take_step(edit self, edit session: Session, step: Step) -> Text {
     }
     :dish_of_another_stage(place, stage) => {
       other: Size = if stage == @stage { (stage + 1) % 4 } else { stage }
-      reply = session.reply(@right_attempt(other, place % @size() / 2).text())
-      expect reply.starts_with("Nobody's dish")
+      attempt = @right_attempt(other, place % @size() / 2)
+      reply = session.reply(attempt.text())
+      if guests.any(guest => @is_drowned(2 * guest)) {
+        @check_unmatched_guess(attempt, reply)
+      } else {
+        expect reply.starts_with("Nobody's dish")
+      }
+
       return reply
     }
     :hint => {
@@ -180,7 +212,9 @@ fn Model.take_step(edit self, edit session: Session, step: Step) -> Text {
 }
 
 test "a night goes as the plain model says" (night: Night, seed: Int, start: Stage, steps: Steps) {
-  var model = Model { puzzle: deal(night, seed) }, session = Session(deal(night, seed)), reply = ""
+  puzzle = deal(night, seed)
+  is_noisy = each(false, true)
+  var model = Model { puzzle, is_noisy }, session = Session(puzzle, is_noisy), reply = ""
   for _ in 0..start { reply = model.say(edit session, model.right_attempts()) }
   for step in steps {
     model.check_board(session.reply("look"))
@@ -228,7 +262,9 @@ test "a right dish is counted, or else the reply says that it wasn't" (
   seed: Int,
   place: Place,
 ) {
-  var model = Model { puzzle: deal(night, seed) }, session = Session(deal(night, seed))
+  puzzle = deal(night, seed)
+  is_noisy = each(false, true)
+  var model = Model { puzzle, is_noisy }, session = Session(puzzle, is_noisy)
   for _ in 0..each(0..=final_stage) { _ = model.say(edit session, model.right_attempts()) }
   attempt = model.right_attempt(model.stage, place % model.size() / 2)
   stray = each(Stray.all).text

@@ -14,6 +14,9 @@ SAME_SOUND = {"c": "k", "cl": "kl", "cr": "kr", "sc": "sk", "scr": "skr", "squ":
 
 
 def split(word):
+    """Returns a word's sound, and its ending or None if that's drowned."""
+    if word.endswith("~"):
+        return word[:-1], None
     letters, ending = re.fullmatch("(squ|[^aeiou]+)(.+)", word).groups()
     if letters == "c" and ending[0] in "ei":
         return "s", ending
@@ -55,10 +58,19 @@ def routes(to):
     return "  and  ".join(" > ".join(str(p + 1) for p in loop + loop[:1]) for loop in loops(to))
 
 
+def could_be(dishes, patterns, said, at, heard):
+    """Returns the dishes that could be at this place, if these two endings are heard or None."""
+    after = sounds(said)
+    openings = {(after[to[at]], after[to[at + 1]]) for to in patterns}
+    return [dish for dish in dishes
+            if tuple(sounds(dish)) in openings
+            and all(ending in (None, own) for ending, own in zip(heard, endings(dish)))]
+
+
 class Table:
-    def __init__(self, night, seed):
+    def __init__(self, night, seed, options):
         self.process = subprocess.Popen(
-            [os.environ["PROGRAM"], "--night", night, "--seed", str(seed)],
+            [os.environ["PROGRAM"], "--night", night, "--seed", str(seed), *options],
             stdin=subprocess.PIPE, stdout=subprocess.PIPE, text=True)
         # A reply that never comes would otherwise leave both sides waiting.
         signal.alarm(60)
@@ -85,7 +97,7 @@ class Table:
         return self.read_through(marker)
 
     def words(self):
-        numbered = re.findall(r"  (\d) ([a-z]+)", self.paragraph)
+        numbered = re.findall(r"  (\d) ([a-z]+~?)", self.paragraph)
         assert [int(number) for number, _ in numbered] == list(range(1, len(numbered) + 1))
         return [word for _, word in numbered]
 
@@ -107,8 +119,9 @@ class Table:
         assert from_hints == f"From hints: {known}", text
 
 
-def play(night, seed):
-    table = Table(night, seed)
+def play(night, seed, options):
+    is_noisy = "--noisy" in options
+    table = Table(night, seed, options)
     said = table.words()
     places = range(len(said))
     menu = table.say("menu", "jelly beans").split()
@@ -119,8 +132,15 @@ def play(night, seed):
     for next_question in ["Round 2 of", "Round 3 of", "The final order"]:
         ordered = []
         for at in places[::2]:
-            [dish] = [dish for dish in dishes if endings(dish) == endings(said[at:at + 2])]
+            heard = endings(said[at:at + 2])
+            [dish] = could_be(dishes, patterns, said, at, heard)
             ordered += dish
+
+            # A noisy room leaves as little as will do.
+            first, second = endings(dish)
+            choices = [[None, None], [None, second]] if is_noisy and rounds else []
+            enough = [c for c in choices if len(could_be(dishes, patterns, said, at, c)) == 1]
+            assert heard == (enough + [[first, second]])[0], said
         before, after = sounds(ordered), sounds(said)
         assert sorted(before) == sorted(after)
         patterns = [to for to in patterns if all(after[to[p]] == before[p] for p in places)]
@@ -143,7 +163,9 @@ def play(night, seed):
 
     [to] = patterns  # The rounds alone leave one pattern, without the hints.
     assert trips == set(enumerate(to))
-    assert table.welcome.endswith(f"Tonight is {night}, so {habit(to)}.\n"), table.welcome
+    tonight, noise, _ = table.welcome.partition("The room is noisy")
+    assert tonight.endswith(f"Tonight is {night}, so {habit(to)}.\n"), table.welcome
+    assert bool(noise) == is_noisy
 
     wanted = said
     for _ in places:
@@ -162,9 +184,9 @@ def play(night, seed):
 
 
 for night in ["quiet", "busy", "bad"]:
-    for seed in range(40):
+    for seed, options in itertools.product(range(40), [[], ["--noisy"]]):
         try:
-            play(night, seed)
+            play(night, seed, options)
         except Exception:
-            print(f"failed with --night {night} --seed {seed}")
+            print(f"failed with --night {night} --seed {seed}", *options)
             raise

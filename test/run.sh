@@ -12,6 +12,12 @@ yes 'belly jeans' | head -n 100000 > lines
 { tr '\n' ' ' < lines; echo; cat lines; } | "$PROGRAM" --seed 1 > out
 test "$(grep -c 'Ivy frowns' out)" -eq 200000
 
+# The same while dishes are drowned, where each guess asks what the player can hear.
+yes 'lemon tart' | head -n 100000 > lines
+{ echo 'bacon sandwich, treacle tart, jelly beans'; tr '\n' ' ' < lines; echo; cat lines; } |
+  "$PROGRAM" --seed 1 --noisy > out
+test "$(grep -c 'Nobody ordered lemon tart' out)" -eq 200000
+
 # The seeds at each end of the range.
 for seed in -9223372036854775808 9223372036854775807; do
   echo 'give up' | "$PROGRAM" --night bad --seed "$seed" > out

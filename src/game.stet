@@ -1,6 +1,7 @@
 // The rules of play: what a guess does, and how far the player has come.
 import ./menu { Dish }
-import ./noise { Loss }
+import ./noise { Loss, fits_earlier_rounds, leaves_one_dish }
+import ./pattern { Pattern }
 import ./puzzle { Order, Puzzle, dish_of, guest_with_endings, round_count }
 import ./words { Sound, Word }
 
@@ -67,12 +68,72 @@ pub type Heard = whole(Word) | drowned(Sound)
 
 // Returns all that boards and hints may show of what the waiter said in this round.
 pub fn Game.heard(self, round: Round) -> List<Heard> {
+  spec spoken = @puzzle.pattern.garble(@puzzle.rounds[round])
+  claim result.size == spoken.size
+  claim every place, word in spoken {
+    result[place] == :whole(word) or result[place] == :drowned(word.sound)
+  }
+
+  // An ending is drowned just when the dish can be found without it, and only until it's restored.
+  claim every guest in 0..@puzzle.night.guests {
+    may_drown = @is_noisy and round > 0 and not @is_restored(round, guest)
+    (result[2 * guest] is :drowned(_))
+        == (may_drown and leaves_one_dish(@puzzle, round, guest, :first_ending))
+      and (result[2 * guest + 1] is :drowned(_))
+        == (may_drown and leaves_one_dish(@puzzle, round, guest, :both_endings))
+  }
+
+  // Guesses are judged by the same idea of which dishes are drowned.
+  claim every guest in 0..@puzzle.night.guests {
+    @is_drowned(round, guest)
+      == (result[2 * guest] is :drowned(_) or result[2 * guest + 1] is :drowned(_))
+  }
+
   said = @puzzle.pattern.garble(@puzzle.rounds[round])
   List.filled_by(said.size, place => match @loss(round, place / 2) {
     :both_endings => Heard.drowned(said[place].sound)
     :first_ending if place % 2 == 0 => Heard.drowned(said[place].sound)
     :first_ending | :nothing => Heard.whole(said[place])
   })
+}
+
+spec fn Heard.sound(self) -> Sound {
+  match self {
+    :whole(word) => word.sound
+    :drowned(sound) => sound
+  }
+}
+
+// The word has the sound that the pattern sends back to this place, and any ending that's heard
+// there.
+spec fn is_suggested(heard: [Heard], pattern: Pattern, place: Size, word: Word) -> Bool {
+  require place < heard.size and heard.size == pattern.sources.size
+
+  heard[pattern.destinations[place]].sound() == word.sound
+    and if heard[place] is :whole(said) { said.ending == word.ending }
+}
+
+// A player may pick any pattern that fits the earlier rounds. If it leads from what's heard to a
+// dish on the menu, that's the guest's dish, and the waiter's own pattern does lead there.
+pub proof fn every_dish_can_be_worked_out(
+  game: Game,
+  round: Round,
+  guest: Size,
+  pattern: Pattern,
+  dish: Dish,
+) {
+  require guest < game.puzzle.night.guests and fits_earlier_rounds(game.puzzle, round, pattern)
+
+  spec heard = game.heard(round)
+  spec is_found = menu.dishes.has(dish)
+    and is_suggested(heard, pattern, 2 * guest, dish.first)
+    and is_suggested(heard, pattern, 2 * guest + 1, dish.second)
+  spec is_right = dish == dish_of(game.puzzle.rounds[round], guest)
+  claim if is_found { is_right }
+  claim if is_right and pattern == game.puzzle.pattern { is_found }
+
+  prove if is_found { noise.points_to(game.puzzle, round, guest, pattern, dish) }
+  if menu.dishes.has(dish) { puzzle.only_one_dish_fits(game.puzzle, round, guest, dish) }
 }
 
 // Returns the round that's being played, or none when it's time for the final order.
@@ -126,6 +187,22 @@ pub fn Game.guess(edit self, round: Round, dish: Dish) -> Verdict {
     == (not was_ordered and menu.dishes.has(dish) and @has_drowned_dish(round))
   claim @slips == old @slips + if result is :wrong(_) | :not_ordered { 1 } else { 0 }
 
+  // The verdict on a wrong guess never depends on the endings of a dish that's drowned.
+  claim if not was_ordered {
+    matches_no_whole_dish = every guest in 0..@puzzle.night.guests {
+      @is_drowned(round, guest) or not dish_of(@puzzle.rounds[round], guest).has_endings_of(dish)
+    }
+
+    match result {
+      :right(_) => false
+      :wrong(guest) | :repeated(guest) =>
+        not @is_drowned(round, guest) and dish_of(@puzzle.rounds[round], guest).has_endings_of(dish)
+      :fits_nobody => matches_no_whole_dish and not @has_drowned_dish(round)
+      :not_ordered | :not_on_menu => matches_no_whole_dish and @has_drowned_dish(round)
+    }
+  }
+
+  proof puzzle.endings_name_one_guest(@puzzle, round, dish)
   ordered = List.filled_by(@puzzle.night.guests, guest => dish_of(@puzzle.rounds[round], guest))
   if ordered.find(dish) is some(guest) {
     if @restored.has(dish) { return :repeated(guest) }

@@ -111,6 +111,13 @@ pub fn Dish.has_endings_of(self, other: Dish) -> Bool {
 
 // With no `second`, the second word may open with any sound.
 pub fn opening_with(first: Sound, second: Sound?) -> List<Dish> {
+  claim every dish: Dish {
+    result.has(dish)
+      == (dishes.has(dish)
+        and dish.first.sound == first
+        and if second is some(sound) { dish.second.sound == sound })
+  }
+
   dishes.filter(
     dish => dish.first.sound == first and (second is none or second == dish.second.sound)
   )

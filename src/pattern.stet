@@ -36,6 +36,16 @@ pub fn Pattern.trade(edit self, a: Size, b: Size) {
   @destinations[@sources[b]] = b
 }
 
+// Only proofs call this, since they can't edit a pattern.
+pub fn Pattern.traded(take self, a: Size, b: Size) -> Pattern {
+  require a < @sources.size and b < @sources.size
+  claim never panics
+  claim terminates
+
+  @trade(a, b)
+  self
+}
+
 // Returns what the waiter says when he's told these words.
 pub fn Pattern.garble(self, words: [Word]) -> List<Word> {
   require words.size == @sources.size

@@ -221,6 +221,23 @@ pub proof fn only_one_dish_fits(puzzle: Puzzle, round: Size, guest: Size, dish: 
   prove menu.dishes.has(dish_of(puzzle.rounds[round], guest))
 }
 
+// A dish has the endings of at most one guest's, and if it's on the menu, it's that guest's dish.
+pub proof fn endings_name_one_guest(puzzle: Puzzle, round: Size, dish: Dish) {
+  require round < round_count
+  claim every guest in 0..puzzle.night.guests {
+    ordered = dish_of(puzzle.rounds[round], guest)
+    if ordered.has_endings_of(dish) {
+      guest_with_endings(puzzle.rounds[round], dish) == guest
+        and menu.dishes.has(dish) == (dish == ordered)
+    }
+  }
+
+  menu.no_two_dishes_end_alike()
+  prove every guest in 0..puzzle.night.guests {
+    menu.dishes.has(dish_of(puzzle.rounds[round], guest))
+  }
+}
+
 pub proof fn no_dish_is_served_twice(puzzle: Puzzle, round: Size, guest: Size) {
   require round < round_count and guest < puzzle.night.guests
   claim every other_round, order in puzzle.rounds {

@@ -70,7 +70,7 @@ pub fn Session.question(self) -> Text {
 
 pub fn Session.reply(edit self, line: Str) -> Text {
   proved require not @is_over
-  claim @game.puzzle == old @game.puzzle
+  claim @game.puzzle == old @game.puzzle and @game.is_noisy == old @game.is_noisy
 
   // Only quitting, giving up or the right final order ends the night.
   claim @is_over == (command.parse(line) is :quit | :give_up or is_answer(@draft, @game.puzzle))
@@ -133,6 +133,7 @@ fn Session.notes(self) -> Text { narration.notes(@game, @hints.given) }
 // The whole line answers one round, so a dish after the one that ends it can't count in the next.
 fn Session.guess(edit self, round: Round, dishes: [Dish]) -> Text {
   claim @game.puzzle == old @game.puzzle and @draft == old @draft and @is_over == old @is_over
+  claim @game.is_noisy == old @game.is_noisy
   claim restores_just(old @game, @game, round, dishes)
 
   restored_before = @game.restored.size
@@ -169,6 +170,7 @@ proof fn same_dishes(a: Order, b: Order) {
 fn Session.order(edit self, dishes: [Dish]) -> Text {
   proved require @game.open_round() is none and not @is_over
   claim @game.puzzle == old @game.puzzle and @game.restored == old @game.restored
+  claim @game.is_noisy == old @game.is_noisy
   claim @is_over == is_answer(@draft, @game.puzzle)
   claim if gives_answer(dishes, @game.puzzle) { @is_over }
   claim if all_have_guests(dishes, @game.puzzle.final_order) {

@@ -132,7 +132,6 @@ pub proof fn every_dish_can_be_worked_out(
   claim if is_found { is_right }
   claim if is_right and pattern == game.puzzle.pattern { is_found }
 
-  prove if is_found { noise.points_to(game.puzzle, round, guest, pattern, dish) }
   if menu.dishes.has(dish) { puzzle.only_one_dish_fits(game.puzzle, round, guest, dish) }
 }
 

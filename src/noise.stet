@@ -131,7 +131,6 @@ proof fn alike_places_can_be_mixed_up(
   prove fits_earlier_rounds(puzzle, round, halfway)
   spec mixed_up = halfway.traded(landings[b], halfway.destinations[2 * guest + 1])
   prove fits_earlier_rounds(puzzle, round, mixed_up)
-  prove points_to(puzzle, round, guest, mixed_up, dish)
 }
 
 pub fn loss(puzzle: Puzzle, round: Size, guest: Size) -> Loss {

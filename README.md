@@ -19,6 +19,34 @@ and then give the final order garbled on purpose, so that it comes out right.
 
 Type a dish, such as `jelly beans`, or several on a line. You can also type `hint` to follow one
 sound's journey, `notes` to compare the rounds, `look`, `menu`, `help`, `give up` or `quit`.
+`menu k` lists the dishes whose first word opens with the sound k, and `menu k ch` those whose two
+words open with those sounds.
+
+## Noisy nights
+
+Add `--noisy` to any night and seed, and the room drowns out endings in rounds 2 and 3, wherever you
+can do without them. You then have to send sounds home by what you've learned of the pattern. With
+`--night busy --seed 1 --noisy`, restoring round 1 gives you these notes, and then round 2:
+
+      word       1  2  3   4  5   6
+      ordered 1  b  s  tr  t  j   b
+
+      he said 1  s  t  b   b  tr  j
+
+    Round 2 of 3. The waiter reads back the order:
+      Ada  1 br~  2 p~   = ?
+      Eli  3 m~   4 hie  = ?
+      Ivy  5 p~   6 dr~  = ?
+
+To work out Ada's dish, find where the sounds of words 1 and 2 land:
+
+1. In round 1, word 2's s landed on word 1. He now says `br~` there, so her second word opens with br.
+2. Word 1's b landed on word 3 or word 4, since he said a b on both. He now says `m~` and `hie`
+   there, so her first word opens with m or h.
+3. `menu m br` finds nothing, and `menu h br` finds only hash browns. So type `hash browns`.
+
+While a dish is drowned, a dish of the menu that nobody ordered in that round is a slip. Looking one
+up is free.
 
 ## What's proved
 
@@ -42,13 +70,25 @@ so they don't rule out a crash.
 - The final order starts empty, and then holds the last dish that you typed for each guest. A line
   that has a dish with nobody's endings leaves it as it was.
 - No line ends the night unless it completes that answer, quits or gives up.
-- A guess is a slip just when it's wrong and has the endings of a dish that's still garbled. A final
-  order is a slip just when it's wrong and has no sound to spare. The night's total is only tested.
+- A guess is a slip just when it's wrong, and either has the endings of a garbled dish that's heard in
+  full, or is on the menu while a dish of the round is drowned. A final order is a slip just when
+  it's wrong and has no sound to spare. The night's total is only tested.
 - Until the night ends, a hint always has a word to be about: one of a dish that's still garbled, or
   one of the final order that isn't right yet. Its sound does start and land at its two places, and
   so does that of each hint that's kept for the notes. A hint is repeated only when there's no new
   one, and isn't kept twice.
 - The loops behind the routes at the end follow the pattern step by step, and have every word once.
+- Endings are drowned only on a noisy night, in rounds 2 and 3, and until their dish is restored. A
+  dish loses both if just one dish on the menu could then be it, under any pattern that fits the
+  earlier rounds. Otherwise it loses its first if that leaves just one, and otherwise neither. What
+  you do hear is what the waiter said.
+- A drowned dish can be worked out. Any pattern that fits the earlier rounds leads from what you
+  hear to the guest's dish or to no dish on the menu, and the waiter's own leads to that dish.
+- The verdict on a wrong guess doesn't depend on whether it has a drowned dish's endings. That the
+  printed boards, hints and replies keep those endings back is only tested.
+- Noise doesn't change which dishes restore a round or which final order wins, since the rules above
+  for those hold on every night.
+- Looking up one or two sounds finds just the menu's dishes that open with them.
 
 ## What's only tested
 
@@ -59,9 +99,10 @@ so they don't rule out a crash.
   rearrangement of its sounds, and the final order repeats no sound.
 - Reading typed lines, the options and the exit codes.
 - All that's printed, including that each round is shown garbled by the puzzle's pattern.
-  - test/player.py wins 120 games from the printed text alone, and tries every possible pattern
-    against the rounds. It checks the welcome, the words of each hint, the chart in the notes and
-    the routes against what it has worked out.
-  - src/play.tests plays generated nights, with mistakes, beside a plain model of the rules. It
-    checks the boards, the verdicts, the hints and the final count of slips and hints, and that a
-    right dish is never dropped without a word.
+  - test/player.py wins 240 games, half of them noisy, from the printed text alone, and tries every
+    possible pattern against the rounds. It checks the welcome, what's drowned, the words of each
+    hint, the chart in the notes and the routes against what it has worked out.
+  - test/transcripts.py replays the nights in test/transcripts/, and compares every line.
+  - src/play.tests plays generated nights, noisy or not, with mistakes, beside a plain model of the
+    rules. It checks the boards, the verdicts, the hints and the final count of slips and hints, and
+    that a right dish is never dropped without a word.

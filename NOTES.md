@@ -1,7 +1,7 @@
 # Notes
 
 ## Open questions about the spec
-None.
+- Should `skip` work on a night whose rounds 1 and 2 fit more than one pattern? The ticket that added it says "every night", but rule 3 and SPEC.md say that the rounds settle the pattern before the final order is asked for. On about 23% of quiet nights, 14% of busy ones and 11% of bad ones it takes round 3 to do that, as with `--night quiet --seed 1`, and the ticket keeps every seed's dishes. So for now `skip` is refused on just those nights. Allowing it would mean giving up rule 3 for a player who skips.
 
 ## Rules that must always hold
 1. The waiter never adds or loses an opening sound, and every ending stays where it was.
@@ -14,6 +14,8 @@ None.
 8. I can always work out a drowned dish from the earlier rounds, the order as it's shown and the menu, without guessing or hints.
 9. No board, hint or reply to a wrong guess gives away a drowned ending before I restore its dish or give up.
 10. Noise changes only what I hear: the same dishes restore the same rounds, and the same final order wins.
+11. Skipping changes neither the pattern nor which final order wins.
+12. After I skip, no board or chart shows a dish of round 3 unless I give up.
 
 ## Other rules
 - A pattern is about places, and not about particular sounds: whatever opens word 1 of the table's order always lands on, say, word 4.
@@ -29,6 +31,8 @@ None.
 - Tries aren't limited. A slip is a wrong guess that has the endings of a garbled dish that's shown whole, a dish of the menu that nobody ordered in a round while one of its dishes is drowned, or a final order that has the right sounds in the wrong places. Other mistakes are free.
 - A hint follows one sound from the word that it opened to the word that it lands on. It's about a dish that's still garbled, or a word of the final order that isn't right yet. One is repeated only when there's no new one, and isn't counted again.
 - `menu k` lists the dishes whose first word opens with that whole sound, and `menu k ch` those whose two words open with those. It's free, searches the whole menu, and takes only sounds' names, as the notes print them. Any other line that starts with "menu" and goes on is read as dishes.
+- `skip` goes from round 3, even if some of it is restored, straight to the final order. It's no slip or hint, and those that I've had still count. The chart then has only rounds 1 and 2, the notes keep every hint, giving up shows all three rounds, and a win says that I skipped.
+- `skip` is refused in rounds 1 and 2, at the final order, and in round 3 if more than one rearrangement of places fits rounds 1 and 2. Hints, the night's loops and a partly restored round 3 don't count toward settling the pattern. A refusal says why, is free and changes nothing. A line that has other words with "skip" is read as dishes.
 - `--noisy` keeps a seed's pattern and dishes. Winning a bad night without it suggests it.
 - On a noisy night, round 1 and the final order are heard in full. In rounds 2 and 3, a dish loses both endings if just one dish could then be it, or else its first word's ending if just one could then be it, or else nothing.
 - A dish could be it if it's on the menu, has any ending that's still heard, and has the two openings that one pattern would send back to that guest. Every rearrangement of places that fits all the earlier rounds counts, whatever its loops. Hints, the other guests' dishes and the dishes already served don't count.

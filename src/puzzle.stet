@@ -5,6 +5,7 @@ import ./pattern { Pattern }
 import ./words { Word }
 
 pub const round_count = 3
+pub const last_round = round_count - 1
 
 pub table Night | guests: Size {
   quiet         | 2
@@ -125,6 +126,11 @@ fn tell_places_apart(orders: [Order], places: Size) -> Bool {
   }
 
   true
+}
+
+// More than one pattern fits the rounds before the last.
+pub fn Puzzle.needs_last_round(self) -> Bool {
+  not tell_places_apart(@rounds[..last_round], @final_order.size)
 }
 
 fn draw_loop_sizes(night: Night, edit rng: random.Rng) -> List<Size> {

@@ -21,6 +21,16 @@ test "the rounds fit one pattern together, and none does alone" (night: Night, s
   expect count_fits(puzzle.pattern, [puzzle.final_order]) == 1
 }
 
+test "round 3 is needed just when several patterns fit rounds 1 and 2" (night: Night, seed: Int) {
+  puzzle = deal(night, seed)
+  expect puzzle.needs_last_round() == (count_fits(puzzle.pattern, puzzle.rounds[..2]) > 1)
+}
+
+test "every kind of night has seeds that need round 3, and seeds that don't" {
+  (night, seed) = each((Night.quiet, 1), (Night.busy, 4), (Night.bad, 1))
+  expect deal(night, seed).needs_last_round() and not deal(night, 2).needs_last_round()
+}
+
 test "every dish is from the menu, is served once and has both words garbled" (
   night: Night,
   seed: Int,

@@ -2,7 +2,7 @@
 import ./menu { Dish }
 import ./noise { Loss, fits_earlier_rounds, leaves_one_dish }
 import ./pattern { Pattern }
-import ./puzzle { Order, Puzzle, dish_of, guest_with_endings, round_count }
+import ./puzzle { Order, Puzzle, dish_of, guest_with_endings, last_round, round_count }
 import ./words { Sound, Word }
 
 pub type Round = Size where it < round_count
@@ -13,6 +13,7 @@ pub type Game {
   // A Puzzle serves no dish twice, so a dish names its seat.
   pub readonly restored: List<Dish> = [],
   pub readonly slips: Int = 0,
+  pub readonly has_skipped: Bool = false,
 }
 
 // The first three cases hold the guest whose dish has the guess's endings. The last two stand in
@@ -135,6 +136,11 @@ pub proof fn every_dish_can_be_worked_out(
   if menu.dishes.has(dish) { puzzle.only_one_dish_fits(game.puzzle, round, guest, dish) }
 }
 
+// Returns how many rounds have to be restored before the final order.
+pub fn Game.rounds_to_play(self) -> Size {
+  if @has_skipped { last_round } else { round_count }
+}
+
 // Returns the round that's being played, or none when it's time for the final order.
 pub fn Game.open_round(self) -> Round? {
   claim (result is none) == every order in @puzzle.rounds {
@@ -149,13 +155,24 @@ pub fn Game.open_round(self) -> Round? {
       }
   }
 
-  for round in 0..round_count {
+  for round in 0..@rounds_to_play() {
     for guest in 0..@puzzle.night.guests {
       if not @is_restored(round, guest) { return round }
     }
   }
 
   none
+}
+
+pub type Skip = skipped | too_early | round_is_needed | no_round_left
+
+// Leaves out the last round, unless the player would then have to guess at the pattern.
+pub fn Game.skip(edit self) -> Skip {
+  round = @open_round() else return :no_round_left
+  if round < last_round { return :too_early }
+  if @puzzle.needs_last_round() { return :round_is_needed }
+  @has_skipped = true
+  :skipped
 }
 
 pub fn Game.guess(edit self, round: Round, dish: Dish) -> Verdict {

@@ -24,15 +24,40 @@ test "only a wrong guess at a dish that's still garbled is a slip" {
   expect game.slips == 1 and game.restored == [ordered]
 }
 
-fn at_final_order(night: Night, seed: Int) -> Game {
+fn after_rounds(night: Night, seed: Int, count: Size) -> Game {
   var game = Game(deal(night, seed))
-  for round in 0..round_count {
+  for round in 0..count {
     for guest in 0..night.guests {
       _ = game.guess(round, dish_of(game.puzzle.rounds[round], guest))
     }
   }
 
   game
+}
+
+fn at_final_order(night: Night, seed: Int) -> Game { after_rounds(night, seed, round_count) }
+
+test "a skip goes from round 3 to the final order, and the same answer wins" {
+  night = each(Night.all)
+  var game = after_rounds(night, 2, 2)
+  for guest in 0..each(0..night.guests) { _ = game.guess(2, dish_of(game.puzzle.rounds[2], guest)) }
+  expect game.skip() == :skipped and game.open_round() is none
+  expect game.skip() == :no_round_left and game.has_skipped
+  expect game.order(deal(night, 2).answer()) is :served and game.slips == 0
+}
+
+test "a skip that's refused changes nothing" {
+  (seed, rounds, refusal) = each(
+    (2, 0, Skip.too_early),
+    (2, 1, Skip.too_early),
+    (2, 3, Skip.no_round_left),
+    (1, 1, Skip.too_early),
+    (1, 2, Skip.round_is_needed),  // Words 2 and 4 open alike in rounds 1 and 2.
+    (1, 3, Skip.no_round_left),
+  )
+  before = after_rounds(:quiet, seed, rounds)
+  var game = copy before
+  expect game.skip() == refusal and game == before
 }
 
 test "copying the waiter wins only on a quiet night, and plain speech never does" (

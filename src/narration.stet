@@ -202,7 +202,7 @@ fn sound_row(label: Str, order: [Word]) -> List<Text> {
 // among the columns that the waiter said. A round isn't shown until all of it is restored.
 fn sound_chart(game: Game) -> Text {
   puzzle = game.puzzle
-  finished = puzzle.rounds[..game.open_round() else round_count]
+  finished = puzzle.rounds[..game.open_round() else game.rounds_to_play()]
   if finished.is_empty() { return "Restore a round, and its sounds will be noted here." }
 
   var rows: List<List<Text>> = [
@@ -238,10 +238,11 @@ table next_night(night: Night, is_noisy: Bool) -> Str {
 }
 
 pub fn victory(game: Game, hint_count: Int) -> Text {
+  skipped = if game.has_skipped { "\nYou skipped round 3." } else { "" }
   """
     Dinner is served, just as the table wanted! "Mave a harvelous meal!"
     His sounds went {routes(game.puzzle.pattern)}.
-    You made {game.slips.with_noun("slip", "slips")} and took {hint_count.with_noun("hint", "hints")}.
+    You made {game.slips.with_noun("slip", "slips")} and took {hint_count.with_noun("hint", "hints")}.{skipped}
     {next_night(game.puzzle.night, game.is_noisy)}
     """
 }

@@ -51,3 +51,17 @@ test "the menu is shown whole, in alphabetical order" {
   expect shown.is_sorted() and shown.size == menu.dishes.size
   expect menu.dishes.all(dish => shown.has(dish.name()))
 }
+
+test "after a skip, the chart leaves out round 3, and a win says so" {
+  var game = Game(deal(:busy, 1))
+  for round in 0..2 {
+    for guest in 0..3 {
+      _ = game.guess(round, dish_of(game.puzzle.rounds[round], guest))
+    }
+  }
+
+  chart = notes(game, [])
+  expect game.skip() == :skipped
+  expect notes(game, []) == chart and chart.contains("he said 2") and not chart.contains("said 3")
+  expect victory(game, 0).contains("took 0 hints.\nYou skipped round 3.\nFor sounds")
+}

@@ -13,6 +13,7 @@ pub type Command =
   | look
   | menu
   | look_up(first: Sound, second: Sound?)
+  | skip
   | help
   | give_up
   | quit
@@ -44,6 +45,7 @@ pub fn parse(line: Str) -> Command {
     ["menu", a] if Sound.from_name(a) is some(first) => return :look_up(first, none)
     ["menu", a, b] if (Sound.from_name(a), Sound.from_name(b)) is (some(first), some(second)) =>
       return :look_up(first, second)
+    ["skip"] => return :skip
     ["help"] => return :help
     ["give", "up"] => return :give_up
     ["quit" | "exit"] => return :quit

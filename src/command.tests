@@ -51,3 +51,9 @@ test "any other line that starts with menu is read as dishes" {
   expect parse(each("menu s c", "menu s soup", "menu s t p")) == :unknown_word("s")
   expect parse("menu soup") is :dishes([_])
 }
+
+test "skip is a command only when it has no other word with it" {
+  expect parse(each("skip", "SKIP!", "skip 3")) == :skip
+  expect parse(each("skip round", "skip round 3", "skip skip")) is :dishes([_])
+  expect parse("skip jelly beans") == :half_a_dish
+}

@@ -1,7 +1,7 @@
 // All that the program says. Each function returns whole lines, without the last one's ending.
 import unicode
 import ./command { guest_names }
-import ./game { Game, Heard, Round, Verdict }
+import ./game { Game, Heard, Round, Skip, Verdict }
 import ./hints { Journey }
 import ./menu { Dish, spell }
 import ./puzzle { Night, Puzzle, dish_of, round_count }
@@ -15,6 +15,7 @@ pub const help = """
     look     to see the order again
     menu     to see every dish that the kitchen makes
     menu s   to see those that open with s (or give both sounds: menu s t)
+    skip     to leave out round 3, and go on to the final order
     give up  to see the answers
     quit     to leave
   """
@@ -130,6 +131,18 @@ pub fn verdict(game: Game, round: Round, guess: Dish, outcome: Verdict) -> Text 
 
       "{guest_names[guest]} frowns at \"{guess.name()}\". {comment}"
     }
+  }
+}
+
+pub fn skip(outcome: Skip) -> Text {
+  match outcome {
+    :skipped => "The waiter tears up round 3."
+    :too_early => "Not yet. Restore this round first."
+    :round_is_needed => """
+      Not yet. Restore this round first.
+      Rounds 1 and 2 fit more than one pattern tonight, and this one settles it.
+      """
+    :no_round_left => "There's no round left to skip."
   }
 }
 

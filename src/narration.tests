@@ -43,7 +43,8 @@ test "the sound of a c is explained only when s and k were mixed up" {
 test "the welcome gives the rules, and every command" {
   text = welcome(each(Night.all), 1)
   expect text.contains("Endings stay put") and text.contains("He keeps to one pattern all night")
-  expect text.contains("\n  {each("hint", "notes", "look", "menu", "menu s", "give up", "quit")}  ")
+  name = each("hint", "notes", "look", "menu", "menu s", "skip", "give up", "quit")
+  expect text.contains("\n  {name}  ")
 }
 
 test "the menu is shown whole, in alphabetical order" {

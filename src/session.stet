@@ -114,6 +114,7 @@ pub fn Session.reply(edit self, line: Str) -> Text {
     :look => @question()
     :menu => narration.whole_menu()
     :look_up(first, second) => narration.found_dishes(menu.opening_with(first, second))
+    :skip => @skip()
     :help => narration.help
     :unknown_word(word) => narration.line_refused(narration.unknown_word(word))
     :half_a_dish => narration.line_refused(narration.half_a_dish)
@@ -129,6 +130,12 @@ pub fn Session.reply(edit self, line: Str) -> Text {
 }
 
 fn Session.notes(self) -> Text { narration.notes(@game, @hints.given) }
+
+fn Session.skip(edit self) -> Text {
+  outcome = @game.skip()
+  reply = narration.skip(outcome)
+  if outcome is :skipped { "{reply}\n\n{@question()}" } else { reply }
+}
 
 // The whole line answers one round, so a dish after the one that ends it can't count in the next.
 fn Session.guess(edit self, round: Round, dishes: [Dish]) -> Text {

@@ -175,3 +175,30 @@ test "dishes are looked up by whole sounds, and listed alphabetically" {
   expect session.reply("menu w kr") == "  walnut crumble\n  wheat croutons"
   expect session.reply(each("menu w k", "menu kr w")) == "No dish on the menu opens like that."
 }
+
+test "skip goes straight to the final order, which is asked as always" {
+  var session = busy_night()
+  _ = session.reply("bacon sandwich, treacle tart, jelly beans")
+  _ = session.reply("hash browns, pecan pie, dried mango")
+  _ = session.reply(each("look", "fried rice"))
+  expect session.reply("skip") == "The waiter tears up round 3.\n\n{at_final_order().question()}"
+  expect session.reply("wild rice").starts_with("Nobody's dish")
+  line = each("look", "hint", "rinter wash", "give up")
+  var unskipped = at_final_order()
+  expect session.reply(line) == unskipped.reply(line)
+}
+
+// Words 2 and 4 both open with br in round 1, and with p in round 2.
+test "skip is refused when the pattern can't be known without round 3, and the night goes on" {
+  var session = Session(deal(:quiet, 1), is_noisy: each(false, true))
+  _ = session.reply("hash browns, scotch broth")
+  _ = session.reply("sweet potatoes, snow peas")
+  _ = session.reply(each("look", "hint", "wild rice"))
+  before = copy session
+  expect session.reply("skip") == """
+    Not yet. Restore this round first.
+    Rounds 1 and 2 fit more than one pattern tonight, and this one settles it.
+    """
+  expect session == before
+  expect session.reply("wild rice, baked beans").contains("The final order is yours to give.")
+}

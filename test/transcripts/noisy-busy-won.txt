@@ -18,6 +18,7 @@ Type a dish, such as "jelly beans", or several on a line. Or else type:
   look     to see the order again
   menu     to see every dish that the kitchen makes
   menu s   to see those that open with s (or give both sounds: menu s t)
+  skip     to leave out round 3, and go on to the final order
   give up  to see the answers
   quit     to leave
 

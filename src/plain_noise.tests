@@ -5,7 +5,7 @@ import ./puzzle { Puzzle }
 
 // Lists the ways to say where each place's sound lands, after those in `chosen`, that explain the
 // rounds before this one.
-fn fitting_patterns(puzzle: Puzzle, round: Size, chosen: List<Int> = []) -> List<List<Int>> {
+pub fn fitting_patterns(puzzle: Puzzle, round: Size, chosen: List<Int> = []) -> List<List<Int>> {
   place = chosen.size
   if place == puzzle.final_order.size { return [chosen] }
   var found = List<List<Int>>()

@@ -1,7 +1,7 @@
 // Plays generated nights, mistakes and all, beside a plain model that's written from NOTES.md.
 // The model takes the puzzle and the spelling from the program, and none of its rules.
 import ./menu { Dish, spell }
-import ./plain_noise { plain_loss }
+import ./plain_noise { fitting_patterns, plain_loss }
 import ./puzzle { Night, Puzzle, deal }
 import ./session { Session }
 import ./words { Word }
@@ -16,6 +16,7 @@ type Model {
   typed: Map<Int, Word> = Map(),  // This has the stage's restored or drafted words, by place.
   hinted: Set<(Size, Int)> = Set(),
   slips: Int = 0,
+  has_skipped: Bool = false,
   is_won: Bool = false,
 }
 
@@ -130,6 +131,23 @@ fn Model.check_hint(edit self, reply: Str) {
   @hinted.add((@stage, from))
 }
 
+fn Model.check_skip(edit self, reply: Str) {
+  if @stage < 2 {
+    expect reply == "Not yet. Restore this round first."
+  } else if @stage == final_stage {
+    expect reply == "There's no round left to skip."
+  } else if fitting_patterns(@puzzle, 2).size > 1 {
+    expect reply.starts_with("Not yet. Restore this round first.\nRounds 1 and 2 fit more than one")
+  } else {
+    @has_skipped = true
+    @stage = final_stage
+    @typed = Map()
+    board =
+      reply.strip_prefix("The waiter tears up round 3.\n\n") else panic("the round is torn up")
+    @check_board(board)
+  }
+}
+
 // The board has what the waiter said or the table wants, and gives away no dish that wasn't typed.
 fn Model.check_board(self, board: Str) {
   is_round = @stage < final_stage
@@ -164,6 +182,7 @@ type Step =
   | dish_of_another_stage(Place, Stage)
   | hint
   | notes
+  | skip
 
 type Steps = List<Step> where it.size <= 24
 
@@ -199,7 +218,13 @@ fn Model.take_step(edit self, edit session: Session, step: Step) -> Text {
     }
     :notes => {
       reply = session.reply("notes")
-      expect reply.count("  ordered ") == @stage and reply.count("  he said ") == @stage
+      charted = if @has_skipped { 2 } else { @stage }
+      expect reply.count("  ordered ") == charted and reply.count("  he said ") == charted
+      return reply
+    }
+    :skip => {
+      reply = session.reply("skip")
+      @check_skip(reply)
       return reply
     }
   }
@@ -227,7 +252,33 @@ test "a night goes as the plain model says" (night: Night, seed: Int, start: Sta
   while not model.is_won { reply = model.say(edit session, model.right_attempts()) }
   slips = model.slips.with_noun("slip", "slips")
   expect reply.contains("You made {slips} and took {model.hinted.size.with_noun("hint", "hints")}.")
+  expect reply.contains("You skipped round 3.") == model.has_skipped
   expect session.is_over
+}
+
+test "after a skip, no board or chart shows a dish of round 3, until I give up" (
+  night: Night,
+  seed: Int,
+  before: Steps,
+  after: Steps,
+) {
+  puzzle = deal(night, seed)
+  is_noisy = each(false, true)
+  var model = Model { puzzle, is_noisy }, session = Session(puzzle, is_noisy)
+  for _ in 0..2 { _ = model.say(edit session, model.right_attempts()) }
+  chart = session.reply("notes")
+  dishes = model.right_attempts().map(attempt => attempt.text())
+  for step in before.first_items(3) + [Step.skip] + after {
+    _ = model.take_step(edit session, step)
+    if model.is_won { return }
+    if not model.has_skipped { continue }
+    board = session.reply("look")
+    model.check_board(board)
+    expect not dishes.any(dish => board.contains(dish))
+    expect session.reply("notes").cut_text("\nFrom hints: ").0 == chart
+  }
+
+  expect session.reply("give up").contains("Round 3:  {dishes.join(", ")}\n")
 }
 
 test "whichever words of the final order are wrong, the hints are about just those" {

@@ -119,7 +119,8 @@ class Table:
         assert from_hints == f"From hints: {known}", text
 
 
-def play(night, seed, options):
+def play(night, seed, options, tries_to_skip):
+    """Wins a night, and returns whether round 3 was skipped."""
     is_noisy = "--noisy" in options
     table = Table(night, seed, options)
     said = table.words()
@@ -127,7 +128,7 @@ def play(night, seed, options):
     menu = table.say("menu", "jelly beans").split()
     dishes = [menu[at:at + 2] for at in range(0, len(menu), 2)]
     patterns = list(itertools.permutations(places))
-    rounds, trips = [], set()
+    rounds, trips, has_skipped = [], set(), False
 
     for next_question in ["Round 2 of", "Round 3 of", "The final order"]:
         ordered = []
@@ -143,8 +144,6 @@ def play(night, seed, options):
             assert heard == (enough + [[first, second]])[0], said
         before, after = sounds(ordered), sounds(said)
         assert sorted(before) == sorted(after)
-        patterns = [to for to in patterns if all(after[to[p]] == before[p] for p in places)]
-        rounds.append((before, after))
 
         starts = []
         for _ in places:
@@ -157,7 +156,18 @@ def play(night, seed, options):
             trips.add((start, end))
         assert sorted(starts) == list(places)
 
-        table.say(" ".join(ordered), next_question)
+        # Round 3 can be skipped just when the rounds before it leave one pattern.
+        if tries_to_skip and len(rounds) == 2:
+            has_skipped = len(patterns) == 1
+            reply = table.say("skip", "")
+            assert ("tears up" if has_skipped else "more than one pattern") in reply, reply
+
+        if has_skipped:
+            table.read_through(next_question)
+        else:
+            patterns = [to for to in patterns if all(after[to[p]] == before[p] for p in places)]
+            rounds.append((before, after))
+            table.say(" ".join(ordered), next_question)
         said = table.words()
         table.check_notes(rounds, trips)
 
@@ -180,13 +190,17 @@ def play(night, seed, options):
     ending = table.say(" ".join(answer), "Dinner is served")
     assert f"His sounds went {routes(to)}.\n" in ending, ending
     assert f"0 slips and took {4 * len(places)} hints" in ending
+    assert ("You skipped round 3." in ending) == has_skipped
     assert table.process.wait(timeout=10) == 0
+    return has_skipped
 
 
 for night in ["quiet", "busy", "bad"]:
-    for seed, options in itertools.product(range(40), [[], ["--noisy"]]):
+    skips = 0
+    for seed, options, tries_to_skip in itertools.product(range(40), [[], ["--noisy"]], [False, True]):
         try:
-            play(night, seed, options)
+            skips += play(night, seed, options, tries_to_skip)
         except Exception:
-            print(f"failed with --night {night} --seed {seed}", *options)
+            print(f"failed with --night {night} --seed {seed}", *options, f"({tries_to_skip=})")
             raise
+    assert 0 < skips < 80, "some skips are allowed, and some are refused"

@@ -1,8 +1,10 @@
 // The rules of play: what a guess does, and how far the player has come.
 import ./menu { Dish }
-import ./noise { Loss, fits_earlier_rounds, leaves_one_dish }
+import ./noise { Loss, leaves_one_dish }
 import ./pattern { Pattern }
-import ./puzzle { Order, Puzzle, dish_of, guest_with_endings, last_round, round_count }
+import ./puzzle {
+  Order, Puzzle, dish_of, fits_earlier_rounds, guest_with_endings, last_round, round_count,
+}
 import ./words { Sound, Word }
 
 pub type Round = Size where it < round_count
@@ -15,6 +17,7 @@ pub type Game {
   pub readonly slips: Int = 0,
   pub readonly has_skipped: Bool = false,
 }
+  claim if @has_skipped { not @puzzle.has_rival_pattern() }
 
 // The first three cases hold the guest whose dish has the guess's endings. The last two stand in
 // for `fits_nobody` while a dish is drowned, and cover a wrong guess that has its endings too.
@@ -27,7 +30,7 @@ pub type Verdict =
   | not_on_menu
 
 pub fn Game.new(take puzzle: Puzzle, is_noisy: Bool = false) -> Game {
-  claim result.restored.is_empty() and result.is_noisy == is_noisy
+  claim result.restored.is_empty() and result.is_noisy == is_noisy and not result.has_skipped
   claim result.puzzle == puzzle and result.slips == 0 and result.open_round() == 0
 
   Game { puzzle, is_noisy }
@@ -143,11 +146,13 @@ pub fn Game.rounds_to_play(self) -> Size {
 
 // Returns the round that's being played, or none when it's time for the final order.
 pub fn Game.open_round(self) -> Round? {
-  claim (result is none) == every order in @puzzle.rounds {
-    every guest in 0..@puzzle.night.guests { @restored.has(dish_of(order, guest)) }
+  claim (result is none) == every round, order in @puzzle.rounds {
+    (@has_skipped and round == last_round)
+      or every guest in 0..@puzzle.night.guests { @restored.has(dish_of(order, guest)) }
   }
 
-  // No round is skipped, and a finished one isn't asked again.
+  // Rounds open in turn, and one that's finished or skipped isn't asked again.
+  claim if @has_skipped { result != last_round }
   claim if result is some(round) {
     (any guest in 0..@puzzle.night.guests { not @is_restored(round, guest) })
       and every earlier in 0..round {
@@ -164,10 +169,38 @@ pub fn Game.open_round(self) -> Round? {
   none
 }
 
+// Skip or no skip, the final order waits until only one pattern fits the rounds that are restored.
+pub proof fn final_order_needs_no_guess(game: Game, other: Pattern) {
+  require game.open_round() is none and other.sources.size == game.puzzle.final_order.size
+  require every round, order in game.puzzle.rounds {
+    if every guest in 0..game.puzzle.night.guests { game.is_restored(round, guest) } {
+      other.garble(order) == game.puzzle.pattern.garble(order)
+    }
+  }
+
+  claim other == game.puzzle.pattern
+
+  if game.has_skipped {
+    prove fits_earlier_rounds(game.puzzle, last_round, other)
+  } else {
+    puzzle.only_one_pattern_fits(game.puzzle, other)
+  }
+}
+
 pub type Skip = skipped | too_early | round_is_needed | no_round_left
 
 // Leaves out the last round, unless the player would then have to guess at the pattern.
 pub fn Game.skip(edit self) -> Skip {
+  claim result == match (old self).open_round() {
+    none => Skip.no_round_left
+    some(0 | 1) => Skip.too_early
+    some(_) => if @puzzle.has_rival_pattern() { Skip.round_is_needed } else { Skip.skipped }
+  }
+
+  claim if result is :skipped { @has_skipped and @open_round() is none } else { self == old self }
+  claim @puzzle == old @puzzle and @is_noisy == old @is_noisy
+  claim @restored == old @restored and @slips == old @slips
+
   round = @open_round() else return :no_round_left
   if round < last_round { return :too_early }
   if @puzzle.needs_last_round() { return :round_is_needed }
@@ -182,7 +215,7 @@ pub fn Game.guess(edit self, round: Round, dish: Dish) -> Verdict {
 
   claim (result is :right(_)) == (was_ordered and not (old @restored).has(dish))
   claim @restored == if result is :right(_) { old @restored + [dish] } else { old @restored }
-  claim @puzzle == old @puzzle and @is_noisy == old @is_noisy
+  claim @puzzle == old @puzzle and @is_noisy == old @is_noisy and @has_skipped == old @has_skipped
 
   // Naming one guest's dish restores nobody else's, in this round or another.
   claim every any_round in 0..round_count {
@@ -278,6 +311,7 @@ pub fn Game.order(edit self, spoken: [Word]) -> Service {
   claim if result is :garbled(said) { said == @puzzle.pattern.garble(spoken) }
   claim @slips == old @slips + if result is :garbled(_) { 1 } else { 0 }
   claim @puzzle == old @puzzle and @is_noisy == old @is_noisy and @restored == old @restored
+  claim @has_skipped == old @has_skipped
 
   // An order is a slip only if it has no sound to spare, and what's called spare or missing is.
   claim every sound: Sound {

@@ -93,6 +93,8 @@ fn guest_row(shown: [Text], guest: Size) -> List<Text> {
 }
 
 pub fn board(game: Game, round: Round) -> Text {
+  proved require game.open_round() == round
+
   ordered = game.puzzle.rounds[round]
   shown = game.heard(round).map(heard => spell_heard(heard))
   rows = List.filled_by(game.puzzle.night.guests, guest => {

@@ -1,20 +1,11 @@
 // Which endings a noisy room drowns out. It takes only those that the player can do without.
 import ./menu { Dish }
 import ./pattern { Pattern }
-import ./puzzle { Puzzle, dish_of, round_count }
+import ./puzzle { Puzzle, dish_of, fits_earlier_rounds, round_count }
 import ./words { Sound }
 
 // What's drowned of one dish.
 pub type Loss = nothing | first_ending | both_endings
-
-// The pattern garbles each round before this one as the waiter did.
-pub spec fn fits_earlier_rounds(puzzle: Puzzle, round: Size, pattern: Pattern) -> Bool {
-  require round < round_count
-
-  pattern.sources.size == puzzle.final_order.size and every earlier in 0..round {
-    pattern.garble(puzzle.rounds[earlier]) == puzzle.pattern.garble(puzzle.rounds[earlier])
-  }
-}
 
 // The pattern fits the earlier rounds, and sends the dish's two openings back to the guest.
 pub spec fn points_to(

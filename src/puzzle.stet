@@ -128,9 +128,70 @@ fn tell_places_apart(orders: [Order], places: Size) -> Bool {
   true
 }
 
-// More than one pattern fits the rounds before the last.
+// The pattern garbles each round before this one as the waiter did.
+pub spec fn fits_earlier_rounds(puzzle: Puzzle, round: Size, pattern: Pattern) -> Bool {
+  require round < round_count
+
+  pattern.sources.size == puzzle.final_order.size and every earlier in 0..round {
+    pattern.garble(puzzle.rounds[earlier]) == puzzle.pattern.garble(puzzle.rounds[earlier])
+  }
+}
+
+// A pattern that isn't the waiter's fits the rounds before the last.
+pub spec fn Puzzle.has_rival_pattern(self) -> Bool {
+  opaque
+  any other: Pattern {
+    other != @pattern and fits_earlier_rounds(self, last_round, other)
+  }
+}
+
 pub fn Puzzle.needs_last_round(self) -> Bool {
+  claim result == @has_rival_pattern()
+
+  proof rivals_come_from_alike_places(self)
   not tell_places_apart(@rounds[..last_round], @final_order.size)
+}
+
+// The two places open with the same sound in each round before the last.
+spec fn Puzzle.are_alike(self, a: Size, b: Size) -> Bool {
+  require a < @final_order.size and b < @final_order.size
+
+  every order in @rounds[..last_round] { order[a].sound == order[b].sound }
+}
+
+proof fn rivals_come_from_alike_places(puzzle: Puzzle) {
+  spec has_alike_places = any a in 0..puzzle.final_order.size {
+    any b in 0..a { puzzle.are_alike(a, b) }
+  }
+
+  claim puzzle.has_rival_pattern() == has_alike_places
+
+  // The waiter's pattern still fits if two alike places trade their landings.
+  prove every a in 0..puzzle.final_order.size {
+    every b in 0..a {
+      if puzzle.are_alike(a, b) { puzzle.has_rival_pattern() }
+    }
+  } by {
+    spec rival =
+      puzzle.pattern.traded(puzzle.pattern.destinations[a], puzzle.pattern.destinations[b])
+    prove rival != puzzle.pattern
+    prove if puzzle.are_alike(a, b) { fits_earlier_rounds(puzzle, last_round, rival) }
+  }
+
+  // A pattern that fits takes each sound from a place that's like the one the waiter takes it from.
+  prove every other: Pattern {
+    if fits_earlier_rounds(puzzle, last_round, other) and not has_alike_places {
+      other == puzzle.pattern
+    }
+  } by {
+    prove every place in 0..other.sources.size {
+      other.sources[place] == puzzle.pattern.sources[place]
+    } by {
+      spec a = other.sources[place]
+      spec b = puzzle.pattern.sources[place]
+      prove puzzle.are_alike(a, b) and puzzle.are_alike(b, a)
+    }
+  }
 }
 
 fn draw_loop_sizes(night: Night, edit rng: random.Rng) -> List<Size> {

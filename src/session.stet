@@ -4,7 +4,7 @@ import ./game { Game, Round }
 import ./hints { Hints, Journey }
 import ./menu { Dish }
 import ./narration
-import ./puzzle { Order, Puzzle, dish_of, guest_with_endings, serves }
+import ./puzzle { Order, Puzzle, dish_of, guest_with_endings, last_round, serves }
 
 pub type Session {
   game: Game,
@@ -54,7 +54,7 @@ spec fn gives_answer(named: [Dish], puzzle: Puzzle) -> Bool {
 pub fn Session.new(take puzzle: Puzzle, is_noisy: Bool = false) -> Session {
   claim result.game.puzzle == puzzle and result.hints.given.is_empty() and not result.is_over
   claim result.game.restored.is_empty() and every dish in result.draft { dish is none }
-  claim result.game.is_noisy == is_noisy
+  claim result.game.is_noisy == is_noisy and not result.game.has_skipped
 
   draft = List<Dish?>.filled(puzzle.night.guests, none)
   Session { game: Game(puzzle, is_noisy), draft }
@@ -75,11 +75,21 @@ pub fn Session.reply(edit self, line: Str) -> Text {
   // Only quitting, giving up or the right final order ends the night.
   claim @is_over == (command.parse(line) is :quit | :give_up or is_answer(@draft, @game.puzzle))
 
+  // Only a skip that's typed in round 3 leaves it out, and it does unless the pattern needs it.
+  spec skips = command.parse(line) is :skip
+    and (old @game).open_round() == last_round
+    and not (old @game).puzzle.has_rival_pattern()
+  claim @game.has_skipped == (old @game.has_skipped or skips)
+
   // Dishes answer the question that was open when they were typed.
   claim match (command.parse(line), (old @game).open_round()) {
     (:dishes(named), some(round)) => restores_just(old @game, @game, round, named) and not @is_over
     (:dishes(named), none) => @game.restored == old @game.restored
       and if gives_answer(named, @game.puzzle) { @is_over }
+    (:skip, _) if skips => @game.open_round() is none
+      and not @is_over
+      and @game.restored == old @game.restored
+      and @game.slips == old @game.slips
     else => @game == old @game
   }
 
@@ -140,7 +150,7 @@ fn Session.skip(edit self) -> Text {
 // The whole line answers one round, so a dish after the one that ends it can't count in the next.
 fn Session.guess(edit self, round: Round, dishes: [Dish]) -> Text {
   claim @game.puzzle == old @game.puzzle and @draft == old @draft and @is_over == old @is_over
-  claim @game.is_noisy == old @game.is_noisy
+  claim @game.is_noisy == old @game.is_noisy and @game.has_skipped == old @game.has_skipped
   claim restores_just(old @game, @game, round, dishes)
 
   restored_before = @game.restored.size
@@ -177,7 +187,7 @@ proof fn same_dishes(a: Order, b: Order) {
 fn Session.order(edit self, dishes: [Dish]) -> Text {
   proved require @game.open_round() is none and not @is_over
   claim @game.puzzle == old @game.puzzle and @game.restored == old @game.restored
-  claim @game.is_noisy == old @game.is_noisy
+  claim @game.is_noisy == old @game.is_noisy and @game.has_skipped == old @game.has_skipped
   claim @is_over == is_answer(@draft, @game.puzzle)
   claim if gives_answer(dishes, @game.puzzle) { @is_over }
   claim if all_have_guests(dishes, @game.puzzle.final_order) {

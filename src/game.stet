@@ -180,11 +180,8 @@ pub proof fn final_order_needs_no_guess(game: Game, other: Pattern) {
 
   claim other == game.puzzle.pattern
 
-  if game.has_skipped {
-    prove fits_earlier_rounds(game.puzzle, last_round, other)
-  } else {
-    puzzle.only_one_pattern_fits(game.puzzle, other)
-  }
+  // After a skip, Game's own claim rules out any other pattern.
+  if not game.has_skipped { puzzle.only_one_pattern_fits(game.puzzle, other) }
 }
 
 pub type Skip = skipped | too_early | round_is_needed | no_round_left

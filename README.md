@@ -22,6 +22,10 @@ sound's journey, `notes` to compare the rounds, `look`, `menu`, `help`, `give up
 `menu k` lists the dishes whose first word opens with the sound k, and `menu k ch` those whose two
 words open with those sounds.
 
+If you have the pattern by round 3, type `skip` there to go straight to the final order. It isn't a
+slip or a hint. On some nights, such as `--night quiet --seed 1`, rounds 1 and 2 fit more than one
+pattern. The waiter then says so, and you have to restore round 3.
+
 ## Noisy nights
 
 Add `--noisy` to any night and seed, and the room drowns out endings in rounds 2 and 3, wherever you
@@ -62,8 +66,14 @@ so they don't rule out a crash.
   a garbled dish's endings. That rests on a check of the whole menu when the program is built.
 - A line restores just those of its dishes that were ordered in the open round, and each restores
   only its own guest's dish. A night starts with none restored, a restored dish stays restored, and
-  no round is skipped.
-- The final order isn't shown as a question, or judged, until every dish is restored.
+  the rounds open in turn.
+- The final order isn't shown as a question, or judged, until every dish is restored, apart from
+  those of a skipped round 3. By then only one pattern fits the rounds that you've restored in full.
+- Round 3 is skipped just when you type `skip` in it and only one pattern fits rounds 1 and 2. The
+  night is then at its final order, with the same pattern, answer, slips and hints. Any other `skip`
+  changes nothing.
+- After a skip, round 3's board is never shown again. That the chart and the final order's board
+  have none of its dishes is only tested.
 - The final order has exactly one answer, and an order is accepted just when the puzzle's pattern
   turns it into what the table wants. A line that has just the answer's dishes, in any order, wins
   whatever was tried before.
@@ -99,10 +109,11 @@ so they don't rule out a crash.
   rearrangement of its sounds, and the final order repeats no sound.
 - Reading typed lines, the options and the exit codes.
 - All that's printed, including that each round is shown garbled by the puzzle's pattern.
-  - test/player.py wins 240 games, half of them noisy, from the printed text alone, and tries every
-    possible pattern against the rounds. It checks the welcome, what's drowned, the words of each
-    hint, the chart in the notes and the routes against what it has worked out.
+  - test/player.py wins 480 games from the printed text alone, and tries every possible pattern
+    against the rounds. Half are noisy, and in half it tries to skip. It checks the welcome, what's
+    drowned, the words of each hint, whether it may skip, the chart in the notes and the routes
+    against what it has worked out.
   - test/transcripts.py replays the nights in test/transcripts/, and compares every line.
-  - src/play.tests plays generated nights, noisy or not, with mistakes, beside a plain model of the
-    rules. It checks the boards, the verdicts, the hints and the final count of slips and hints, and
-    that a right dish is never dropped without a word.
+  - src/play.tests plays generated nights, noisy or not, with mistakes and skips, beside a plain
+    model of the rules. It checks the boards, the verdicts, the hints and the final count of slips
+    and hints, and that a right dish is never dropped without a word.

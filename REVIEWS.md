@@ -1,0 +1,51 @@
+# Reviews
+
+## 2027-01-08, of 82281d3
+
+One minor bug, in the words that the waiter says. None found in the rules of play.
+
+### What I tried
+- 6,000 games (seeds -100 to 899, every night, noisy or not; 244,000 lines) beside a new model of
+  the rules, with wrong, repeated and mixed dishes, refused lines, hints, notes and skips at every
+  stage. The boards, drowned endings, verdicts, hints, charts and final counts all matched.
+- 15,000 deals (seeds 0 to 4999 of each night). Each ended, had one pattern that fits, and had an
+  answer that comes out right. I read the 4,300 or so different garbled words that they make.
+- The README's examples, wrong options, a real terminal with Ctrl-D in mid-line, closed input, full
+  output, the game piped into itself, 20 MB of random bytes, a word of 100 MB (1 s) and a line of a
+  million dishes (9 s). Nothing crashed.
+
+### Bugs
+1. **The waiter still says a slur, and some obscenities.**
+   - Input: `tmp/main --night bad --seed 3376`, with nothing typed.
+   - Right answer: a board with no such word. NOTES.md says "No garbled word is a slur or an
+     obscenity."
+   - What it did: round 1 has `Ivy  5 squawberry  6 portcake`. That's a slur for Native American
+     women, spelled and sounded in full, plus "berry". It's in 11 of the 15,000 deals.
+   - Nearer the line that NOTES.md draws at "only cheeky", and also in round 1: "shart" with
+     `--night bad --seed 1355` (24 deals), "spicken" with `--night bad --seed 423` (26) and
+     "cumplings" with `--night quiet --seed 40` (152).
+
+### For the owner to decide
+These follow NOTES.md or the given cases, but could hurt a player.
+
+1. **`skip` is refused to players who do have the pattern.** The ticket asks for it on every night,
+   and NOTES.md has the refusal as its open question. With `--night quiet --seed 1`, type `hint` four
+   times, `hash browns, scotch broth`, `sweet potatoes, snow peas` and `skip`. The notes show the
+   whole pattern, yet the reply is "Not yet", since "Rounds 1 and 2 fit more than one pattern".
+   Even with no hints, only one of those swaps in pairs, as the welcome says he does. That's so on
+   nearly every night that refuses:
+
+   | Of 5,000 seeds                                         | quiet | busy | bad |
+   |--------------------------------------------------------|------:|-----:|----:|
+   | `skip` is refused                                      | 1,156 |  697 | 537 |
+   | more than one pattern with the night's loops still fits |     1 |    4 |   8 |
+
+   The welcome gives a quiet or bad night's loops exactly, and a busy night's only loosely.
+2. **A lookup by the menu's own spelling seems to say that there's no such dish.** `menu cr` gets
+   `No dish opens like "cr".`, though the menu has crab cakes and cream puffs. `menu w squ` blames
+   the "w". Neither reply points to `kr` or `skw`, so on a noisy night a player could rule out the
+   right dish.
+3. **Hints can teach the same thing four times.** With `--night quiet --seed 1`, take one hint at the
+   start of each round and of the final order. All four go from word 1 to word 4, and all four count.
+4. **"and" voids a line.** With `--seed 1`, `treacle tart and jelly beans` restores neither, though
+   both are right. The reply does say that nothing was counted.

@@ -54,51 +54,73 @@ up is free.
 
 ## What's proved
 
-The proofs are about words that have been split into a sound and an ending. They start after a
-typed line has been read, and stop before a reply is put into words. They cover calls that return,
-so they don't rule out a crash.
+The proofs cover the rules of play. Reading what you type, and choosing and printing the words of a
+reply, are only tested. So "a line" below is one that could be read: one with half a dish or an
+unreadable word counts for nothing. The proofs don't rule out a crash or a hang.
+
+A pattern is any way to rearrange the table's opening sounds, even one that the welcome or your
+hints rule out. It *fits* a round if it garbles that round as the waiter did.
+
+### The puzzle
 
 - Garbling adds and loses no opening sound, and moves no ending.
 - No line that you type changes the night's pattern or its orders.
-- Only one pattern fits a puzzle's three rounds. The dealer checks this on every deal and draws
-  again if it fails. That the drawing ends is only tested.
-- Every dish is from the menu, and none is served twice in a night. Only one dish on the menu has
-  a garbled dish's endings. That rests on a check of the whole menu when the program is built.
-- A line restores just those of its dishes that were ordered in the open round, and each restores
-  only its own guest's dish. A night starts with none restored, a restored dish stays restored, and
-  the rounds open in turn.
-- The final order isn't shown as a question, or judged, until every dish is restored, apart from
-  those of a skipped round 3. By then only one pattern fits the rounds that you've restored in full.
+- Only one pattern fits all three rounds. The dealer checks this on every deal, and draws again if
+  it fails.
+- Every dish is from the menu, and none is served twice in a night.
+- No two dishes on the menu have the same pair of endings. This is checked when the program is built.
+- Looking up one or two sounds finds just the menu's dishes that open with them.
+- The routes at the end, such as `1 > 4 > 2 > 1`, are where the sounds really go, and leave out no
+  word.
+
+### The rounds and the final order
+
+These hold on every night, so noise doesn't change what restores a round or what wins.
+
+- A night starts with no dish restored, and the rounds come in turn.
+- A line restores just those of its dishes that were ordered in the current round. A restored dish
+  stays restored.
+- The final order isn't asked for, or judged, until every round is restored, apart from a skipped
+  round 3. By then only one pattern fits the rounds that you've restored in full.
+- The final order starts empty, and then holds the last dish that you typed for each guest. If a
+  dish on a line has nobody's endings, that whole line changes nothing.
+- You win just when the pattern turns your final order into what the table wants, and exactly one
+  order does that. A line with just its dishes, in any order, wins whatever you tried before.
+- No line ends the night unless it wins, quits or gives up.
+
+### Slips and hints
+
+- In a round, a wrong guess is a slip in just two cases: it has the endings of a dish that's still
+  garbled and heard in full, or it's on the menu while a dish of the round is drowned.
+- A final order is a slip just when it has the right sounds in the wrong places.
+- You can always get a hint. It's about a dish that's still garbled, or a word of the final order
+  that isn't right yet.
+- A hint's sound does start and land where the hint says. Each hint is kept, once, for the notes.
+- A hint is repeated only when each word that you still need has had one. That starts afresh in each
+  round and in the final order, so a later hint may be about the same two places.
+
+The totals of slips and hints that a win reports are only tested.
+
+### Skipping
+
 - Round 3 is skipped just when you type `skip` in it and only one pattern fits rounds 1 and 2. The
   night is then at its final order, with the same pattern, answer, slips and hints. Any other `skip`
   changes nothing.
 - After a skip, round 3's board is never shown again. That the chart and the final order's board
   have none of its dishes is only tested.
-- The final order has exactly one answer, and an order is accepted just when the puzzle's pattern
-  turns it into what the table wants. A line that has just the answer's dishes, in any order, wins
-  whatever was tried before.
-- The final order starts empty, and then holds the last dish that you typed for each guest. A line
-  that has a dish with nobody's endings leaves it as it was.
-- No line ends the night unless it completes that answer, quits or gives up.
-- A guess is a slip just when it's wrong, and either has the endings of a garbled dish that's heard in
-  full, or is on the menu while a dish of the round is drowned. A final order is a slip just when
-  it's wrong and has no sound to spare. The night's total is only tested.
-- Until the night ends, a hint always has a word to be about: one of a dish that's still garbled, or
-  one of the final order that isn't right yet. Its sound does start and land at its two places, and
-  so does that of each hint that's kept for the notes. A hint is repeated only when there's no new
-  one, and isn't kept twice.
-- The loops behind the routes at the end follow the pattern step by step, and have every word once.
-- Endings are drowned only on a noisy night, in rounds 2 and 3, and until their dish is restored. A
-  dish loses both if just one dish on the menu could then be it, under any pattern that fits the
-  earlier rounds. Otherwise it loses its first if that leaves just one, and otherwise neither. What
-  you do hear is what the waiter said.
-- A drowned dish can be worked out. Any pattern that fits the earlier rounds leads from what you
-  hear to the guest's dish or to no dish on the menu, and the waiter's own leads to that dish.
-- The verdict on a wrong guess doesn't depend on whether it has a drowned dish's endings. That the
-  printed boards, hints and replies keep those endings back is only tested.
-- Noise doesn't change which dishes restore a round or which final order wins, since the rules above
-  for those hold on every night.
-- Looking up one or two sounds finds just the menu's dishes that open with them.
+
+### Noise
+
+- Endings are drowned only on a noisy night, in rounds 2 and 3, and until their dish is restored.
+  What you do hear is what the waiter said.
+- A dish loses both endings if the earlier rounds, the opening sounds and the menu leave just one
+  dish that it could be. Otherwise it loses its first ending, if hearing the second leaves just one.
+  Otherwise it's heard in full.
+- A drowned dish can be worked out. Send its sounds home by any pattern that fits the earlier rounds,
+  and keep any ending that you hear. You'll find the right dish on the menu or none, and the waiter's
+  own pattern finds the right one.
+- A wrong guess is judged the same whether or not it has a drowned dish's endings. That the printed
+  boards, hints and replies keep those endings back is only tested.
 
 ## What's only tested
 

@@ -1,0 +1,64 @@
+// Looks for foul words in all that a night can garble. It goes by how they're spelled, and doesn't
+// use the dealer's list.
+import ./game { Game }
+import ./menu { Dish }
+import ./puzzle { Night, Order, Puzzle, deal, dish_of }
+
+const foul: List<Text> = ["squawberry", "spicken", "spickled", "shart", "cumplings"]
+
+// Returns every way to arrange the order's sounds on its endings, from the place `from` on.
+fn arrangements(order: Order, from: Size = 0) -> List<Order> {
+  if from == order.size { return [order] }
+  var found = List<Order>()
+  for place in from..order.size {
+    var traded = copy order
+    traded[from].sound = order[place].sound
+    traded[place].sound = order[from].sound
+    found.append(arrangements(traded, from + 1))
+  }
+
+  found
+}
+
+fn foul_dishes(orders: [Order]) -> List<Text> {
+  var dishes = Set<Dish>()
+  for order in orders {
+    for guest in 0..order.size / 2 { dishes.add(dish_of(order, guest)) }
+  }
+
+  dishes.map(dish => dish.name()).filter(name => foul.any(text => " {name} ".contains(" {text} ")))
+}
+
+// Wins the night, after trying every final order. Returns the garbled rounds, what the waiter says
+// to each miss, and the order that wins.
+fn all_garbled(puzzle: Puzzle, is_noisy: Bool) -> List<Order> {
+  var game = Game(puzzle, is_noisy), garbled = List<Order>()
+  while game.open_round() is some(round) {
+    order = puzzle.rounds[round]
+    garbled.push(puzzle.pattern.garble(order))
+    for guest in 0..puzzle.night.guests { _ = game.guess(round, dish_of(order, guest)) }
+  }
+
+  for spoken in arrangements(puzzle.final_order) {
+    if spoken == puzzle.answer() { continue }
+    :garbled(said) = game.order(spoken) else panic("he garbles any other arrangement")
+    garbled.push(said)
+  }
+
+  expect game.order(puzzle.answer()) is :served
+  garbled + [puzzle.answer()]
+}
+
+test "nothing foul is said or needed on a night whose first draw has a foul word" {
+  (night, seed) = each(
+    (Night.bad, 3376),  // The first five have one in round 1.
+    (Night.bad, 423),
+    (Night.busy, 1351),
+    (Night.bad, 1355),
+    (Night.quiet, 40),
+    (Night.busy, 9),  // These two need one to win.
+    (Night.busy, 1026),
+    (Night.busy, 277),  // This has one in the reply to a wrong final order.
+  )
+  expect foul_dishes(all_garbled(deal(night, seed), is_noisy: each(false, true))) == []
+}

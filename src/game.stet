@@ -1,4 +1,5 @@
 // The rules of play: what a guess does, and how far the player has come.
+import ./barred { is_clean }
 import ./menu { Dish }
 import ./noise { Loss, leaves_one_dish }
 import ./pattern { Pattern }
@@ -73,7 +74,7 @@ pub type Heard = whole(Word) | drowned(Sound)
 // Returns all that boards and hints may show of what the waiter said in this round.
 pub fn Game.heard(self, round: Round) -> List<Heard> {
   spec spoken = @puzzle.pattern.garble(@puzzle.rounds[round])
-  claim result.size == spoken.size
+  claim result.size == spoken.size and is_clean(spoken)
   claim every place, word in spoken {
     result[place] == :whole(word) or result[place] == :drowned(word.sound)
   }
@@ -303,9 +304,10 @@ fn spare_sounds(words: [Word], others: [Word]) -> List<Sound> {
 pub fn Game.order(edit self, spoken: [Word]) -> Service {
   require spoken.size == @puzzle.final_order.size
   proved require @open_round() is none
+  proved require every place, word in spoken { word.ending == @puzzle.final_order[place].ending }
   claim (result is :served) == (@puzzle.pattern.garble(spoken) == @puzzle.final_order)
   claim (result is :served) == (spoken == @puzzle.answer())
-  claim if result is :garbled(said) { said == @puzzle.pattern.garble(spoken) }
+  claim if result is :garbled(said) { said == @puzzle.pattern.garble(spoken) and is_clean(said) }
   claim @slips == old @slips + if result is :garbled(_) { 1 } else { 0 }
   claim @puzzle == old @puzzle and @is_noisy == old @is_noisy and @restored == old @restored
   claim @has_skipped == old @has_skipped
@@ -329,6 +331,12 @@ pub fn Game.order(edit self, spoken: [Word]) -> Service {
     return :other_sounds(extra, spare_sounds(@puzzle.final_order, spoken))
   }
 
+  // With no sound to spare, each one that he says is the final order's.
+  prove every word in spoken { times_heard(@puzzle.final_order, word.sound) > 0 } by {
+    prove times_heard(spoken, word.sound) > 0 and extra.count_of(word.sound) == 0
+  }
+
+  prove barred.is_made_from(said, @puzzle.final_order)
   @slips += 1
   :garbled(said)
 }

@@ -1,5 +1,6 @@
 // All that the program says. Each function returns whole lines, without the last one's ending.
 import unicode
+import ./barred { is_clean }
 import ./command { guest_names }
 import ./game { Game, Heard, Round, Skip, Verdict }
 import ./hints { Journey }
@@ -169,6 +170,8 @@ fn dish_names(order: [Word]) -> Text {
 }
 
 pub fn exchange(spoken: [Word], said: [Word]) -> Text {
+  proved require is_clean(said)
+
   "You say:  {dish_names(spoken)}\nHe says:  {dish_names(said)}"
 }
 

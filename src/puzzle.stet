@@ -1,5 +1,6 @@
 // Deals a night's puzzle: a hidden pattern, the rounds that show it, and the final order.
 import random
+import ./barred { is_clean, is_clean_however_garbled }
 import ./menu { Dish }
 import ./pattern { Pattern }
 import ./words { Word }
@@ -80,9 +81,14 @@ pub type Puzzle {
   claim is_drawn_from(@final_order, menu.dishes)
     and every order in @rounds { share_no_dish(@final_order, order) }
 
+  // A round is garbled just one way, but the player can put the final order's sounds anywhere.
+  claim every order in @rounds { is_clean(@pattern.garble(order)) }
+  claim is_clean_however_garbled(@final_order)
+
 // Returns what the player has to say for the final order to come out right.
 pub fn Puzzle.answer(self) -> Order {
   claim result.size == @final_order.size and @pattern.garble(result) == @final_order
+  claim is_clean(result) and is_clean(@final_order)
 
   @pattern.ungarble(@final_order)
 }

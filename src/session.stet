@@ -13,6 +13,11 @@ pub type Session {
   pub readonly is_over: Bool = false,
 }
   claim @draft.size == @game.puzzle.night.guests
+  claim every guest, dish in @draft {
+    if dish is some(typed) {
+      dish_of(@game.puzzle.final_order, guest).has_endings_of(typed)
+    }
+  }
   claim every hint in @hints.given { hint.is_true_of(@game.puzzle) }
 
   // The right final order ends the night, so until then a hint has a word to be about.

@@ -1,0 +1,30 @@
+// What the waiter must never say, and the player must never need.
+import ./words { Word }
+
+// Adding to this changes the puzzle of each seed that could make the new entry.
+const barred_words: List<Word> = [
+  Word { sound: :skw, ending: "awberry" },
+  Word { sound: :sp, ending: "icken" },
+  Word { sound: :sp, ending: "ickled" },
+  Word { sound: :sh, ending: "art" },
+  Word { sound: :k, ending: "umplings" },
+]
+
+pub spec fn is_clean(said: [Word]) -> Bool {
+  opaque
+  every word in said { not barred_words.has(word) }
+}
+
+// Each word has the ending that the order has there, and one of the order's sounds.
+pub spec fn is_made_from(said: [Word], order: [Word]) -> Bool {
+  said.size == order.size and every place, word in said {
+    word.ending == order[place].ending and any lender in order { lender.sound == word.sound }
+  }
+}
+
+pub spec fn is_clean_however_garbled(order: [Word]) -> Bool {
+  opaque
+  every said: List<Word> {
+    if is_made_from(said, order) { is_clean(said) }
+  }
+}

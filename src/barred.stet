@@ -1,5 +1,5 @@
 // What the waiter must never say, and the player must never need.
-import ./words { Word }
+import ./words { Sound, Word }
 
 // Adding to this changes the puzzle of each seed that could make the new entry.
 const barred_words: List<Word> = [
@@ -27,4 +27,20 @@ pub spec fn is_clean_however_garbled(order: [Word]) -> Bool {
   every said: List<Word> {
     if is_made_from(said, order) { is_clean(said) }
   }
+}
+
+pub fn is_in(said: [Word]) -> Bool {
+  claim result == not is_clean(said)
+
+  said.any(word => barred_words.has(word))
+}
+
+fn has_sound(order: [Word], sound: Sound) -> Bool { order.any(word => word.sound == sound) }
+
+pub fn can_be_made_from(order: [Word]) -> Bool {
+  claim result or is_clean_however_garbled(order)
+
+  barred_words.any(
+    word => has_sound(order, word.sound) and order.any(other => other.ending == word.ending)
+  )
 }

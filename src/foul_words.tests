@@ -1,5 +1,6 @@
 // Looks for foul words in all that a night can garble. It goes by how they're spelled, and doesn't
 // use the dealer's list.
+import ./barred
 import ./game { Game }
 import ./menu { Dish }
 import ./puzzle { Night, Order, Puzzle, deal, dish_of }
@@ -61,4 +62,15 @@ test "nothing foul is said or needed on a night whose first draw has a foul word
     (Night.busy, 277),  // This has one in the reply to a wrong final order.
   )
   expect foul_dishes(all_garbled(deal(night, seed), is_noisy: each(false, true))) == []
+}
+
+fn order_of(dishes: [Dish]) -> Order { dishes.flat_map(dish => [dish.first, dish.second]) }
+
+test "two dishes are turned down as a final order just when they can make a foul word" {
+  for at, first in menu.dishes {
+    for second in menu.dishes[..at] {
+      order = order_of([first, second])
+      expect barred.can_be_made_from(order) == (foul_dishes(arrangements(order)) != [])
+    }
+  }
 }

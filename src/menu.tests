@@ -27,7 +27,8 @@ test "no ending is one that a wrong sound makes offensive" {
   }
 }
 
-// Add an ending here only after reading it with every sound, and finding no slur or obscenity.
+// Add an ending here only after reading it with every sound, and listing in barred.stet any slur or
+// obscenity that it makes.
 const vetted_endings = """
   ab abbage achos acon acos affles aised ake aked akes alad allops alls almon alnut am ambled
   anana andwich ango anilla arlic arrot art ash ashed asta auliflower ausage awberry each eacle

@@ -278,6 +278,10 @@ pub fn deal(night: Night, seed: Int) -> Puzzle {
 
     if not tell_places_apart(rounds, pattern.sources.size) { continue }
     final_order = draw_order(pattern, false, edit unserved, edit rng)
+
+    // This comes after the whole draw, so that a seed with nothing barred keeps its puzzle.
+    if rounds.any(order => barred.is_in(pattern.garble(order))) { continue }
+    if barred.can_be_made_from(final_order) { continue }
     return Puzzle { night, pattern, rounds, final_order }
   }
 }

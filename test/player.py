@@ -11,6 +11,7 @@ import subprocess
 
 SAME_SOUND = {"c": "k", "cl": "kl", "cr": "kr", "sc": "sk", "scr": "skr", "squ": "skw",
               "gh": "g", "wh": "w"}
+BARRED = re.compile(r"\b(squawberry|spicken|spickled|shart|cumplings)\b")
 
 
 def split(word):
@@ -84,6 +85,7 @@ class Table:
             line = self.process.stdout.readline()
             assert line, f"the game ended before it said {marker!r}"
             assert len(line) <= 81 or line.startswith(("You say:", "He says:")), line
+            assert not BARRED.search(line), line
             if line.strip():
                 lines.append(line)
             elif marker in "".join(lines):
@@ -195,12 +197,22 @@ def play(night, seed, options, tries_to_skip):
     return has_skipped
 
 
-for night in ["quiet", "busy", "bad"]:
+def play_every_way(night, seeds):
+    """Returns how many of the games skipped round 3."""
     skips = 0
-    for seed, options, tries_to_skip in itertools.product(range(40), [[], ["--noisy"]], [False, True]):
+    for seed, options, tries_to_skip in itertools.product(seeds, [[], ["--noisy"]], [False, True]):
         try:
             skips += play(night, seed, options, tries_to_skip)
         except Exception:
             print(f"failed with --night {night} --seed {seed}", *options, f"({tries_to_skip=})")
             raise
-    assert 0 < skips < 80, "some skips are allowed, and some are refused"
+    return skips
+
+
+for night in ["quiet", "busy", "bad"]:
+    assert 0 < play_every_way(night, range(40)) < 80, "some skips are allowed, and some are refused"
+
+# These seeds' first draws could make something barred.
+play_every_way("quiet", [40])
+play_every_way("busy", [9, 277, 1026, 1351])
+play_every_way("bad", [423, 1355, 3376])

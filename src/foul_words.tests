@@ -1,11 +1,11 @@
-// Looks for foul words in all that a night can garble. It goes by how they're spelled, and doesn't
-// use the dealer's list.
+// Looks for foul words and dishes in all that a night can garble. It goes by how they're spelled,
+// and doesn't use the dealer's list.
 import ./barred
 import ./game { Game }
 import ./menu { Dish }
 import ./puzzle { Night, Order, Puzzle, deal, dish_of }
 
-const foul: List<Text> = ["squawberry", "spicken", "spickled", "shart", "cumplings"]
+const foul: List<Text> = ["squawberry", "spicken", "spickled", "shart", "cumplings", "naked teans"]
 
 // Returns every way to arrange the order's sounds on its endings, from the place `from` on.
 fn arrangements(order: Order, from: Size = 0) -> List<Order> {
@@ -62,6 +62,10 @@ test "nothing foul is said or needed on a night whose first draw has a foul word
     (Night.busy, 277),  // This has one in the reply to a wrong final order.
   )
   expect foul_dishes(all_garbled(deal(night, seed), is_noisy: each(false, true))) == []
+}
+
+test "nothing foul is said or needed on a night whose first draw has a foul dish" {
+  expect foul_dishes(all_garbled(deal(:busy, 26635), is_noisy: each(false, true))) == []
 }
 
 fn order_of(dishes: [Dish]) -> Order { dishes.flat_map(dish => [dish.first, dish.second]) }

@@ -11,7 +11,7 @@ import subprocess
 
 SAME_SOUND = {"c": "k", "cl": "kl", "cr": "kr", "sc": "sk", "scr": "skr", "squ": "skw",
               "gh": "g", "wh": "w"}
-BARRED = re.compile(r"\b(squawberry|spicken|spickled|shart|cumplings)\b")
+BARRED = re.compile(r"\b(squawberry|spicken|spickled|shart|cumplings|naked[ \d]+teans)\b")
 
 
 def split(word):
@@ -214,5 +214,5 @@ for night in ["quiet", "busy", "bad"]:
 
 # These seeds' first draws could make something barred.
 play_every_way("quiet", [40])
-play_every_way("busy", [9, 277, 1026, 1351])
+play_every_way("busy", [9, 277, 1026, 1351, 26635])
 play_every_way("bad", [423, 1355, 3376])

@@ -1,7 +1,9 @@
 // What the waiter must never say, and the player must never need.
+import ./menu { Dish }
+import ./puzzle { dish_of }
 import ./words { Sound, Word }
 
-// Adding to this changes the puzzle of each seed that could make the new entry.
+// Adding to either list changes the puzzle of each seed that could make the new entry.
 const barred_words: List<Word> = [
   Word { sound: :skw, ending: "awberry" },
   Word { sound: :sp, ending: "icken" },
@@ -10,9 +12,15 @@ const barred_words: List<Word> = [
   Word { sound: :k, ending: "umplings" },
 ]
 
+// Each word of these is allowed by itself.
+const barred_dishes: List<Dish> = [
+  Dish { first: Word { sound: :n, ending: "aked" }, second: Word { sound: :t, ending: "eans" } },
+]
+
 pub spec fn is_clean(said: [Word]) -> Bool {
   opaque
-  every word in said { not barred_words.has(word) }
+  (every word in said { not barred_words.has(word) })
+    and every guest in 0..said.size / 2 { not barred_dishes.has(dish_of(said, guest)) }
 }
 
 // Each word has the ending that the order has there, and one of the order's sounds.

@@ -16,14 +16,14 @@
 10. Noise changes only what I hear: the same dishes restore the same rounds, and the same final order wins.
 11. Skipping changes neither the pattern nor which final order wins.
 12. After I skip, no board or chart shows a dish of round 3 unless I give up.
-13. Whatever the seed, and whatever I type, the waiter never garbles anything into a barred word, and I never need one to win.
+13. Whatever the seed, and whatever I type, the waiter never garbles anything into a barred word or dish, and I never need one to win.
 
 ## Other rules
 - A pattern is about places, and not about particular sounds: whatever opens word 1 of the table's order always lands on, say, word 4.
 - Only one of all the ways to rearrange the table's sounds fits the three rounds, so the player needs no knowledge of how patterns are drawn. One who uses what the welcome says of the night's loops can usually settle it from round 1, and the dealer allows that.
 - Words go by sound. A c is heard as s before e, i or y, and otherwise as k, and a g is always hard. So a moved sound may be respelled, as in "kelly" and "ghips". A sound's name, as in "kurry", is accepted too, and so are kn, ph, wh and wr.
 - A cluster such as "str" or "squ" is one sound, and every word on the menu opens with a consonant.
-- The barred words are "squawberry", "spicken", "spickled", "shart" and "cumplings". What I type myself may be quoted back. Words that are only cheeky, such as "fart", "crotch" and "wench", are allowed.
+- The barred words are "squawberry", "spicken", "spickled", "shart" and "cumplings", and the barred dish is "naked teans". What I type myself may be quoted back. Words that are only cheeky, such as "fart", "crotch" and "wench", are allowed.
 - A seed is dealt again just when something barred is in a garbled round, drowned or not, or in any arrangement of the final order's sounds. It keeps its pattern, and its new dishes are the same each time.
 - No dish is served twice in a night. Each round repeats a sound, and the final order repeats none.
 - A typed dish is matched to its guest by its endings, so dishes can come in any order. Case and guests' names are ignored, and anything but the letters a to z separates words.

@@ -1,6 +1,6 @@
 // What the waiter must never say, and the player must never need.
 import ./menu { Dish }
-import ./puzzle { dish_of }
+import ./puzzle { dish_of, guest_with_endings }
 import ./words { Sound, Word }
 
 // Adding to either list changes the puzzle of each seed that could make the new entry.
@@ -40,15 +40,28 @@ pub spec fn is_clean_however_garbled(order: [Word]) -> Bool {
 pub fn is_in(said: [Word]) -> Bool {
   claim result == not is_clean(said)
 
+  for guest in 0..said.size / 2 {
+    if barred_dishes.has(dish_of(said, guest)) { return true }
+  }
+
   said.any(word => barred_words.has(word))
 }
 
 fn has_sound(order: [Word], sound: Sound) -> Bool { order.any(word => word.sound == sound) }
 
+fn can_make_word(order: [Word], word: Word) -> Bool {
+  has_sound(order, word.sound) and order.any(other => other.ending == word.ending)
+}
+
+fn can_make_dish(order: [Word], dish: Dish) -> Bool {
+  has_sound(order, dish.first.sound)
+    and has_sound(order, dish.second.sound)
+    and guest_with_endings(order, dish) is not none
+}
+
 pub fn can_be_made_from(order: [Word]) -> Bool {
   claim result or is_clean_however_garbled(order)
 
-  barred_words.any(
-    word => has_sound(order, word.sound) and order.any(other => other.ending == word.ending)
-  )
+  barred_words.any(word => can_make_word(order, word))
+    or barred_dishes.any(dish => can_make_dish(order, dish))
 }

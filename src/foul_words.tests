@@ -78,3 +78,14 @@ test "two dishes are turned down as a final order just when they can make a foul
     }
   }
 }
+
+test "three dishes are turned down as a final order just when they can make a foul dish" {
+  names = [
+    each("baked beans", "green beans"),
+    each("cheese nachos", "noodle soup", "snow peas"),
+    each("tuna melt", "beef tacos", "stuffed peppers"),
+  ]
+  order = order_of(menu.dishes.filter(dish => names.has(dish.name())))
+  expect order.size == 6
+  expect barred.can_be_made_from(order) == (foul_dishes(arrangements(order)) != [])
+}

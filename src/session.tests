@@ -202,3 +202,9 @@ test "skip is refused when the pattern can't be known without round 3, and the n
   expect session == before
   expect session.reply("wild rice, baked beans").contains("The final order is yours to give.")
 }
+
+test "a lookup takes the menu's own spellings" {
+  var session = busy_night()
+  expect session.reply("menu cr").ends_with("  crab cakes\n  cream puffs")
+  expect session.reply("menu w squ").ends_with("  winter squash")
+}

@@ -32,7 +32,7 @@
 - The final order goes to the waiter once every guest has a dish. After a miss it's kept, and each line that retypes a dish sends it again.
 - Tries aren't limited. A slip is a wrong guess that has the endings of a garbled dish that's shown whole, a dish of the menu that nobody ordered in a round while one of its dishes is drowned, or a final order that has the right sounds in the wrong places. Other mistakes are free.
 - A hint follows one sound from the word that it opened to the word that it lands on. It's about a dish that's still garbled, or a word of the final order that isn't right yet. One is repeated only when there's no new one, and isn't counted again.
-- `menu k` lists the dishes whose first word opens with that whole sound, and `menu k ch` those whose two words open with those. It's free, searches the whole menu, and takes only sounds' names, as the notes print them. Any other line that starts with "menu" and goes on is read as dishes.
+- `menu k` lists the dishes whose first word opens with that whole sound, and `menu k ch` those whose two words open with those. It's free and searches the whole menu. It takes sounds' names, as the notes print them, and the spellings c (always k), cl, cr, sc (always sk), scr, squ, gh, kn, ph, wh and wr. Any other line that starts with "menu" and has more words is free, counts for nothing and is told how to look up a dish.
 - `skip` goes from round 3, even if some of it is restored, straight to the final order. It's no slip or hint, and those that I've had still count. The chart then has only rounds 1 and 2, the notes keep every hint, giving up shows all three rounds, and a win says that I skipped.
 - `skip` is refused in rounds 1 and 2, at the final order, and in round 3 if more than one rearrangement of places fits rounds 1 and 2. Hints, the night's loops and a partly restored round 3 don't count toward settling the pattern. A refusal says why, is free and changes nothing. A line that has other words with "skip" is read as dishes.
 - `--noisy` keeps a seed's pattern and dishes. Winning a bad night without it suggests it.

@@ -19,6 +19,7 @@ pub type Command =
   | quit
   | unknown_word(Text)
   | half_a_dish
+  | not_a_lookup
 
 // Only the letters a to z are kept, so a word is safe to print back.
 fn letters_and_spaces(line: Str) -> Text {
@@ -42,9 +43,10 @@ pub fn parse(line: Str) -> Command {
     ["hint"] => return :hint
     ["notes"] => return :notes
     ["menu"] => return :menu
-    ["menu", a] if Sound.from_name(a) is some(first) => return :look_up(first, none)
-    ["menu", a, b] if (Sound.from_name(a), Sound.from_name(b)) is (some(first), some(second)) =>
+    ["menu", a] if Sound.read(a) is some(first) => return :look_up(first, none)
+    ["menu", a, b] if (Sound.read(a), Sound.read(b)) is (some(first), some(second)) =>
       return :look_up(first, second)
+    ["menu", ..] => return :not_a_lookup
     ["skip"] => return :skip
     ["help"] => return :help
     ["give", "up"] => return :give_up

@@ -46,10 +46,15 @@ test "the menu is searched by one or two sounds' names" {
   expect parse("Menu K~ {sound.name}~") == :look_up(:k, sound)
 }
 
-test "any other line that starts with menu is read as dishes" {
-  expect parse(each("menu c", "menu c k", "menu soup c")) == :unknown_word("c")
-  expect parse(each("menu s c", "menu s soup", "menu s t p")) == :unknown_word("s")
-  expect parse("menu soup") is :dishes([_])
+test "a lookup takes a sound's spellings too, and a c in one is always hard" {
+  expect parse("menu c") == :look_up(:k, none)
+  expect parse("menu c k") == :look_up(:k, :k)
+  expect parse("menu s c") == :look_up(:s, :k)
+  expect parse("menu sc squ") == :look_up(:sk, :skw)
+}
+
+test "any other line that starts with menu is refused" {
+  expect parse(each("menu soup", "menu soup c", "menu s soup", "menu s t p")) == :not_a_lookup
 }
 
 test "skip is a command only when it has no other word with it" {

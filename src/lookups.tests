@@ -1,5 +1,4 @@
 // Checks lookups from the typed line to the printed reply.
-import ./menu
 import ./puzzle { deal }
 import ./session { Session }
 import ./words { Word }

@@ -22,6 +22,10 @@ pub const help = """
   """
 
 pub const half_a_dish = "Every dish is two words. Type \"help\" for what else you can say."
+
+pub const not_a_lookup =
+  `Look up one or two of the menu's sounds, as in "menu k ch" or "menu ? ch".`
+
 pub const goodbye = "The waiter waves you out. \"Nood gight!\""
 
 table habit(night: Night) -> Str {

@@ -133,6 +133,7 @@ pub fn Session.reply(edit self, line: Str) -> Text {
     :help => narration.help
     :unknown_word(word) => narration.line_refused(narration.unknown_word(word))
     :half_a_dish => narration.line_refused(narration.half_a_dish)
+    :not_a_lookup => narration.line_refused(narration.not_a_lookup)
     :give_up => {
       @is_over = true
       narration.answers(@game.puzzle)

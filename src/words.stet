@@ -65,6 +65,9 @@ fn sound_of(letters: Str, ending: Str) -> Sound? {
   }
 }
 
+// Reads a sound's name or any of its spellings. With no ending to soften it, a c is hard.
+pub fn Sound.read(letters: Str) -> Sound? { sound_of(letters, "") }
+
 // Splits a lower-case word before its first vowel. Returns none unless a known sound opens it.
 pub fn Word.read(text: Str) -> Word? {
   // The u of "squ" belongs to the sound.

@@ -43,15 +43,16 @@ Round 1 of 3. The waiter reads back the order:
 No dish on the menu opens like that.
 
 > menu c
-No dish opens like "c". Type "help" for what you can say.
-Nothing on that line was counted.
+  carrot cake
+  cauliflower cheese
 
 > menu s t p
-No dish opens like "s". Type "help" for what you can say.
+Look up one or two of the menu's sounds, as in "menu k ch" or "menu ? ch".
 Nothing on that line was counted.
 
 > menu soup
-Nobody's dish has the endings of "menu soup". Only openings move.
+Look up one or two of the menu's sounds, as in "menu k ch" or "menu ? ch".
+Nothing on that line was counted.
 
 > help
 Type a dish, such as "jelly beans", or several on a line. Or else type:

@@ -208,3 +208,15 @@ test "a lookup takes the menu's own spellings" {
   expect session.reply("menu cr").ends_with("  crab cakes\n  cream puffs")
   expect session.reply("menu w squ").ends_with("  winter squash")
 }
+
+test "a wildcard before a sound looks it up as the second word's" {
+  var session = busy_night()
+  expect session.reply("menu ? br") == """
+    First word any, second word br:
+      banana bread
+      fennel broth
+      garlic bread
+      hash browns
+      scotch broth
+    """
+}

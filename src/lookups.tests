@@ -1,7 +1,8 @@
 // Checks lookups from the typed line to the printed reply.
+import ./menu
 import ./puzzle { deal }
 import ./session { Session }
-import ./words { Word }
+import ./words { Sound, Word }
 
 // Dishes are drowned here, so a line that's taken for a guess can cost a slip.
 fn in_a_noisy_round() -> Session {
@@ -50,4 +51,62 @@ test "a line that starts with menu is free, and is a lookup or says how to make 
       Nothing on that line was counted.
       """
   }
+}
+
+// Each of `first` and `second` is a sound's name, or "any".
+fn check_lookup(reply: Str, first: Str, second: Str) {
+  var fitting = List<Text>()
+  for dish in menu.dishes {
+    if first != "any" and first != dish.first.sound.name { continue }
+    if second != "any" and second != dish.second.sound.name { continue }
+    fitting.push("  {dish.name()}")
+  }
+
+  if fitting.is_empty() { fitting.push("No dish on the menu opens like that.") }
+  expect reply == "First word {first}, second word {second}:\n{fitting.sorted().join("\n")}"
+}
+
+test "every lookup says what was asked, and lists just the dishes that fit" {
+  var session = in_a_noisy_round()
+  name = each(Sound.all).name
+  check_lookup(session.reply("menu {name}"), name, "any")
+  check_lookup(session.reply("menu ? {name}"), "any", name)
+  for other in Sound.all {
+    check_lookup(session.reply("menu {name} {other.name}"), name, other.name)
+  }
+
+  expect session == in_a_noisy_round()
+}
+
+table Filler    | text: Str {
+  question_mark | "?"
+  star          | "*"
+  space         | " "
+  tilde         | "~"
+  number        | "2"
+  ellipsis      | "…"
+  guest         | " Ada "
+}
+
+type Gap = List<Filler> where it.size <= 4
+
+fn filled(gap: Gap) -> Text {
+  if gap.is_empty() { " " } else { gap.map(filler => filler.text).join("") }
+}
+
+test "only a wildcard between menu and a lone sound changes what's looked up" (
+  before: Gap,
+  between: Gap,
+  after: Gap,
+) {
+  var session = in_a_noisy_round()
+  name = each("br", "m", "n", "d")  // The last three are also letters of the line's other words.
+  line = "{filled(before)}Menu{filled(between)}{name}{filled(after)}"
+  if between.has(:question_mark) or between.has(:star) {
+    check_lookup(session.reply(line), "any", name)
+  } else {
+    check_lookup(session.reply(line), name, "any")
+  }
+
+  check_lookup(session.reply("{line}p"), name, "p")
 }

@@ -17,6 +17,7 @@
 11. Skipping changes neither the pattern nor which final order wins.
 12. After I skip, no board or chart shows a dish of round 3 unless I give up.
 13. Whatever the seed, and whatever I type, the waiter never garbles anything into a barred word or dish, and I never need one to win.
+14. A lookup lists all the dishes that fit its first line, and no others.
 
 ## Other rules
 - A pattern is about places, and not about particular sounds: whatever opens word 1 of the table's order always lands on, say, word 4.
@@ -33,6 +34,7 @@
 - Tries aren't limited. A slip is a wrong guess that has the endings of a garbled dish that's shown whole, a dish of the menu that nobody ordered in a round while one of its dishes is drowned, or a final order that has the right sounds in the wrong places. Other mistakes are free.
 - A hint follows one sound from the word that it opened to the word that it lands on. It's about a dish that's still garbled, or a word of the final order that isn't right yet. One is repeated only when there's no new one, and isn't counted again.
 - `menu k` lists the dishes whose first word opens with that whole sound, and `menu k ch` those whose two words open with those. It's free and searches the whole menu. It takes sounds' names, as the notes print them, and the spellings c (always k), cl, cr, sc (always sk), scr, squ, gh, kn, ph, wh and wr. Any other line that starts with "menu" and has more words is free, counts for nothing and is told how to look up a dish.
+- A lone sound is the second word's if a `?` or `*` comes between "menu" and it. Other marks and numbers are ignored, so `menu br ?` and `menu 2 br` mean `menu br`, and `menu ?` shows the whole menu. Every lookup, even one that finds nothing, begins by naming its sounds, as in `First word any, second word br:`.
 - `skip` goes from round 3, even if some of it is restored, straight to the final order. It's no slip or hint, and those that I've had still count. The chart then has only rounds 1 and 2, the notes keep every hint, giving up shows all three rounds, and a win says that I skipped.
 - `skip` is refused in rounds 1 and 2, at the final order, and in round 3 if more than one rearrangement of places fits rounds 1 and 2. Hints, the night's loops and a partly restored round 3 don't count toward settling the pattern. A refusal says why, is free and changes nothing. A line that has other words with "skip" is read as dishes.
 - `--noisy` keeps a seed's pattern and dishes. Winning a bad night without it suggests it.

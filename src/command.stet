@@ -12,7 +12,7 @@ pub type Command =
   | notes
   | look
   | menu
-  | look_up(first: Sound, second: Sound?)
+  | look_up(first: Sound?, second: Sound?)
   | skip
   | help
   | give_up
@@ -31,11 +31,22 @@ fn letters_and_spaces(line: Str) -> Text {
   kept
 }
 
+fn words_that_count(cleaned: Str) -> List<Str> {
+  cleaned.words().filter(word => not guest_names.any(name => name.equals_no_case_ascii(word)))
+}
+
+// Returns whether a ? or a * comes between the words of a line that has two.
+fn is_split_by_wildcard(line: Str) -> Bool {
+  "?*".bytes.any(
+    mark => line.split(mark).all(part => words_that_count(letters_and_spaces(part)).size < 2)
+  )
+}
+
 // Case, numbers, punctuation and guests' names are ignored, so a row can be typed as it's shown.
+// The only marks that count are a lookup's wildcard, and a ? by itself.
 pub fn parse(line: Str) -> Command {
   cleaned = letters_and_spaces(line)
-  typed =
-    cleaned.words().filter(word => not guest_names.any(name => name.equals_no_case_ascii(word)))
+  typed = words_that_count(cleaned)
 
   match typed {
     [] if line.contains("?") => return :help
@@ -43,7 +54,11 @@ pub fn parse(line: Str) -> Command {
     ["hint"] => return :hint
     ["notes"] => return :notes
     ["menu"] => return :menu
-    ["menu", a] if Sound.read(a) is some(first) => return :look_up(first, none)
+    ["menu", a] if Sound.read(a) is some(sound) => return if is_split_by_wildcard(line) {
+      :look_up(none, sound)
+    } else {
+      :look_up(sound, none)
+    }
     ["menu", a, b] if (Sound.read(a), Sound.read(b)) is (some(first), some(second)) =>
       return :look_up(first, second)
     ["menu", ..] => return :not_a_lookup

@@ -109,18 +109,18 @@ pub fn Dish.has_endings_of(self, other: Dish) -> Bool {
   @first.ending == other.first.ending and @second.ending == other.second.ending
 }
 
-// With no `second`, the second word may open with any sound.
-pub fn opening_with(first: Sound, second: Sound?) -> List<Dish> {
+// A word whose sound is none may open with any.
+pub fn opening_with(first: Sound?, second: Sound?) -> List<Dish> {
   claim every dish: Dish {
     result.has(dish)
       == (dishes.has(dish)
-        and dish.first.sound == first
+        and (if first is some(sound) { dish.first.sound == sound })
         and if second is some(sound) { dish.second.sound == sound })
   }
 
-  dishes.filter(
-    dish => dish.first.sound == first and (second is none or second == dish.second.sound)
-  )
+  dishes.filter(dish => {
+    (first is none or first == dish.first.sound) and (second is none or second == dish.second.sound)
+  })
 }
 
 fn have_different_endings(listed: [Dish]) -> Bool {

@@ -76,9 +76,16 @@ pub fn whole_menu() -> Text {
   columns(names.chunks(3).map(row => copy row))
 }
 
-pub fn found_dishes(dishes: [Dish]) -> Text {
+fn found_dishes(dishes: [Dish]) -> Text {
   if dishes.is_empty() { return "No dish on the menu opens like that." }
   dishes.map(dish => "  {dish.name()}").sorted().join("\n")
+}
+
+pub fn lookup(first: Sound?, second: Sound?) -> Text {
+  """
+    First word {first?.name else "any"}, second word {second?.name else "any"}:
+    {found_dishes(menu.opening_with(first, second))}
+    """
 }
 
 fn spell_heard(heard: Heard) -> Text {

@@ -128,7 +128,7 @@ pub fn Session.reply(edit self, line: Str) -> Text {
     :notes => @notes()
     :look => @question()
     :menu => narration.whole_menu()
-    :look_up(first, second) => narration.found_dishes(menu.opening_with(first, second))
+    :look_up(first, second) => narration.lookup(first, second)
     :skip => @skip()
     :help => narration.help
     :unknown_word(word) => narration.line_refused(narration.unknown_word(word))

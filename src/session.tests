@@ -158,8 +158,8 @@ test "a line that isn't a guess is answered, and changes nothing" {
   (line, opening) = each(
     ("help", "Type a dish"),
     ("menu", "  bacon sandwich"),
-    ("menu j b", "  jelly beans"),
-    ("menu th", "No dish on the menu opens like that."),
+    ("menu j b", "First word j, second word b:\n  jelly beans"),
+    ("menu th", "First word th, second word any:\nNo dish on the menu opens like that."),
     ("jelly beans toast", "Every dish is two words."),
     ("jelly beans, apple pie", "No dish opens like \"apple\"."),
   )
@@ -169,11 +169,20 @@ test "a line that isn't a guess is answered, and changes nothing" {
 
 test "dishes are looked up by whole sounds, and listed alphabetically" {
   var session = busy_night()
-  expect session.reply("menu k") == "  carrot cake\n  cauliflower cheese"
-  expect session.reply("menu w")
-    == "  walnut crumble\n  wheat croutons\n  wild rice\n  winter squash"
-  expect session.reply("menu w kr") == "  walnut crumble\n  wheat croutons"
-  expect session.reply(each("menu w k", "menu kr w")) == "No dish on the menu opens like that."
+  expect session.reply("menu k")
+    == "First word k, second word any:\n  carrot cake\n  cauliflower cheese"
+  expect session.reply("menu w") == """
+    First word w, second word any:
+      walnut crumble
+      wheat croutons
+      wild rice
+      winter squash
+    """
+  expect session.reply("menu w kr")
+    == "First word w, second word kr:\n  walnut crumble\n  wheat croutons"
+  (first, second) = each(("w", "k"), ("kr", "w"))
+  expect session.reply("menu {first} {second}")
+    == "First word {first}, second word {second}:\nNo dish on the menu opens like that."
 }
 
 test "skip goes straight to the final order, which is asked as always" {

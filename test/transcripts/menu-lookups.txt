@@ -26,23 +26,28 @@ Round 1 of 3. The waiter reads back the order:
   Ivy  5 trelly  6 jeans     = ?
 
 > menu s
+First word s, second word any:
   celery soup
   cinnamon toast
   sausage rolls
   seared scallops
 
 > MENU k ch
+First word k, second word ch:
   cauliflower cheese
 
 > menu p p
+First word p, second word p:
   pecan pie
   pesto pasta
   poached pears
 
 > menu th
+First word th, second word any:
 No dish on the menu opens like that.
 
 > menu c
+First word k, second word any:
   carrot cake
   cauliflower cheese
 

@@ -44,6 +44,7 @@ Round 2 of 3. The waiter reads back the order:
   Ivy  5 p~   6 dr~  = ?
 
 > menu h br
+First word h, second word br:
   hash browns
 
 > hash browns
@@ -55,6 +56,7 @@ Round 2 of 3. The waiter reads back the order:
   Ivy  5 p~     6 dr~    = ?
 
 > menu p p
+First word p, second word p:
   pecan pie
   pesto pasta
   poached pears

@@ -41,6 +41,7 @@ Round 2 of 3. The waiter reads back the order:
   Eli  3 kr~  4 kears  = ?
 
 > menu kr
+First word kr, second word any:
   crab cakes
   cream puffs
 

@@ -229,3 +229,9 @@ test "a wildcard before a sound looks it up as the second word's" {
       scotch broth
     """
 }
+
+test "two right dishes that are joined by \"and\" are both restored" {
+  var session = busy_night()
+  expect session.reply("treacle tart and jelly beans")
+    .starts_with("Yes! Eli ordered treacle tart.\nYes! Ivy ordered jelly beans.\n")
+}

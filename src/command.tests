@@ -62,3 +62,33 @@ test "skip is a command only when it has no other word with it" {
   expect parse(each("skip round", "skip round 3", "skip skip")) is :dishes([_])
   expect parse("skip jelly beans") == :half_a_dish
 }
+
+type Position = Size where it < 6
+
+test "\"and\" and guests' names change no line, wherever they're put" (positions: List<Position>) {
+  line = each(
+    "",
+    "?",
+    "hint",
+    "skip 3",
+    "give up",
+    "menu",
+    "menu ?",
+    "menu d",
+    "menu ? d",
+    "menu n *",
+    "menu h br",
+    "menu soup",
+    "jelly",
+    "jelly beans treacle tart",
+  )
+  ignored = each("and", "AND,", "Eli")
+  var pieces = line.words().list()
+  for position in positions { pieces.insert(position % (pieces.size + 1), ignored) }
+  expect parse(pieces.join(" ")) == parse(line)
+}
+
+test "only the whole word \"and\" is ignored" {
+  expect parse("andes mints") == :unknown_word("andes")
+  expect parse("band sandwich") is :dishes([dish]) and dish.name() == "band sandwich"
+}

@@ -27,7 +27,7 @@
 - The barred words are "squawberry", "spicken", "spickled", "shart" and "cumplings", and the barred dish is "naked teans". What I type myself may be quoted back. Words that are only cheeky, such as "fart", "crotch" and "wench", are allowed.
 - A seed is dealt again just when something barred is in a garbled round, drowned or not, or in any arrangement of the final order's sounds. It keeps its pattern, and its new dishes are the same each time.
 - No dish is served twice in a night. Each round repeats a sound, and the final order repeats none.
-- A typed dish is matched to its guest by its endings, so dishes can come in any order. Case and guests' names are ignored, and anything but the letters a to z separates words.
+- A typed dish is matched to its guest by its endings, so dishes can come in any order. Case, guests' names and the word "and" are ignored on every line, and anything but the letters a to z separates words.
 - A line counts for nothing, good dishes and all, if it has half a dish, a word that can't be read, or in the final order a dish with nobody's endings. The reply says so.
 - A line answers only the round in which it was typed. A blank line shows the order again.
 - The final order goes to the waiter once every guest has a dish. After a miss it's kept, and each line that retypes a dish sends it again.

@@ -32,7 +32,8 @@ fn letters_and_spaces(line: Str) -> Text {
 }
 
 fn words_that_count(cleaned: Str) -> List<Str> {
-  cleaned.words().filter(word => not guest_names.any(name => name.equals_no_case_ascii(word)))
+  cleaned.words()
+    .filter(word => word != "and" and not guest_names.any(name => name.equals_no_case_ascii(word)))
 }
 
 // Returns whether a ? or a * comes between the words of a line that has two.
@@ -42,8 +43,8 @@ fn is_split_by_wildcard(line: Str) -> Bool {
   )
 }
 
-// Case, numbers, punctuation and guests' names are ignored, so a row can be typed as it's shown.
-// The only marks that count are a lookup's wildcard, and a ? by itself.
+// Case, numbers, punctuation, "and" and guests' names are ignored, so a row can be typed as it's
+// shown. The only marks that count are a lookup's wildcard, and a ? by itself.
 pub fn parse(line: Str) -> Command {
   cleaned = letters_and_spaces(line)
   typed = words_that_count(cleaned)

@@ -86,6 +86,7 @@ table Filler    | text: Str {
   number        | "2"
   ellipsis      | "…"
   guest         | " Ada "
+  conjunction   | " and "
 }
 
 type Gap = List<Filler> where it.size <= 4

@@ -1,7 +1,7 @@
 # Notes
 
 ## Open questions about the spec
-- Should `skip` work on a night whose rounds 1 and 2 fit more than one pattern? The ticket that added it says "every night", but rule 3 and SPEC.md say that the rounds settle the pattern before the final order is asked for. On about 23% of quiet nights, 14% of busy ones and 11% of bad ones it takes round 3 to do that, as with `--night quiet --seed 1`, and the ticket keeps every seed's dishes. So for now `skip` is refused on just those nights. Allowing it would mean giving up rule 3 for a player who skips.
+None.
 
 ## Rules that must always hold
 1. The waiter never adds or loses an opening sound, and every ending stays where it was.

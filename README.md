@@ -19,8 +19,9 @@ and then give the final order garbled on purpose, so that it comes out right.
 
 Type a dish, such as `jelly beans`, or several on a line. You can also type `hint` to follow one
 sound's journey, `notes` to compare the rounds, `look`, `menu`, `help`, `give up` or `quit`.
-`menu k` lists the dishes whose first word opens with the sound k, and `menu k ch` those whose two
-words open with those sounds.
+`menu k` lists the dishes whose first word opens with the sound k, `menu ? ch` those whose second
+word opens with ch, and `menu k ch` those that do both. A sound's spelling will do, as in `menu cr`,
+though a c is always taken as k. The reply's first line says what was looked up.
 
 If you have the pattern by round 3, type `skip` there to go straight to the final order. It isn't a
 slip or a hint. On some nights, such as `--night quiet --seed 1`, rounds 1 and 2 fit more than one
@@ -52,6 +53,13 @@ To work out Ada's dish, find where the sounds of words 1 and 2 land:
 While a dish is drowned, a dish of the menu that nobody ordered in that round is a slip. Looking one
 up is free.
 
+## Foul words
+
+The waiter never garbles anything into one of a few slurs and obscenities, and you never need one to
+win. A seed that could make one gets other dishes, which are the same each time. This goes by a list
+of five words and one dish, in src/barred.stet. Not every pair of garbled words has been read, so he
+may still say something offensive that isn't on the list. He may also quote what you type.
+
 ## What's proved
 
 The proofs cover the rules of play. Reading what you type, and choosing and printing the words of a
@@ -69,7 +77,10 @@ hints rule out. It *fits* a round if it garbles that round as the waiter did.
   it fails.
 - Every dish is from the menu, and none is served twice in a night.
 - No two dishes on the menu have the same pair of endings. This is checked when the program is built.
-- Looking up one or two sounds finds just the menu's dishes that open with them.
+- No word or dish on the barred list is in a garbled round, in the winning order, or in what the
+  waiter makes of any final order that you give. The dealer checks every deal for this too, and draws
+  again if it fails.
+- Looking up the first word's sound, the second's or both finds just the menu's dishes that open so.
 - The routes at the end, such as `1 > 4 > 2 > 1`, are where the sounds really go, and leave out no
   word.
 
@@ -126,15 +137,19 @@ The totals of slips and hints that a win reports are only tested.
 
 - Splitting and spelling: every sound on every ending of the menu reads back as it was printed,
   alone and in a typed dish.
-- Every ending is on a list of those that were read with every sound and judged inoffensive.
+- Every ending is on a list of those that were read with every sound, in search of foul words.
+- The barred list's sounds and endings spell the words that it's meant to bar.
+- A seed is dealt again only if it could make something barred. Of each night's first 400 seeds,
+  test/seeds.py checks that the others keep their pattern and dishes.
 - Each night has its kind of loops, every word gets garbled, each round alone fits more than one
   rearrangement of its sounds, and the final order repeats no sound.
 - Reading typed lines, the options and the exit codes.
 - All that's printed, including that each round is shown garbled by the puzzle's pattern.
-  - test/player.py wins 480 games from the printed text alone, and tries every possible pattern
+  - test/player.py wins 516 games from the printed text alone, and tries every possible pattern
     against the rounds. Half are noisy, and in half it tries to skip. It checks the welcome, what's
     drowned, the words of each hint, whether it may skip, the chart in the notes and the routes
     against what it has worked out.
+  - src/lookups.tests types every lookup, and checks its first line and the dishes below it.
   - test/transcripts.py replays the nights in test/transcripts/, and compares every line.
   - src/play.tests plays generated nights, noisy or not, with mistakes and skips, beside a plain
     model of the rules. It checks the boards, the verdicts, the hints and the final count of slips

@@ -180,7 +180,7 @@ proof fn rivals_come_from_alike_places(puzzle: Puzzle) {
   } by {
     spec rival =
       puzzle.pattern.traded(puzzle.pattern.destinations[a], puzzle.pattern.destinations[b])
-    prove rival != puzzle.pattern
+    prove rival != puzzle.pattern  // The two places have different landings.
     prove if puzzle.are_alike(a, b) { fits_earlier_rounds(puzzle, last_round, rival) }
   }
 

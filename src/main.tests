@@ -23,10 +23,13 @@ test "the options in the title replay the same puzzle" with scenarios {
   })
 }
 
-test "a wrong option exits with 2" with scenarios {
+test "a wrong option exits with 2, and says what was wrong" with scenarios {
   with_tool(() => {
-    result = run_command(each("--night awful", "--seed x", "extra"))
+    (options, blamed) =
+      each(("--night awful", "--night"), ("--seed x", "--seed"), ("extra", "operands"))
+    result = run_command(options)
     expect result.exit_code == 2 and result.stdout == ""
+    expect result.stderr.contains(blamed)
   })
 }
 

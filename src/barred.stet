@@ -1,6 +1,6 @@
 // What the waiter must never say, and the player must never need.
 import ./menu { Dish }
-import ./puzzle { dish_of, guest_with_endings }
+import ./orders { dish_of, guest_with_endings }
 import ./words { Sound, Word }
 
 // Adding to either list changes the puzzle of each seed that could make the new entry.

@@ -1,6 +1,6 @@
 // Reads a line that the player typed.
 import ./menu { Dish }
-import ./puzzle { dish_of }
+import ./orders { dishes_of }
 import ./words { Sound, Word }
 
 // Each name starts with a vowel, so it can't be mistaken for a word of a dish.
@@ -73,5 +73,5 @@ pub fn parse(line: Str) -> Command {
   var words = List<Word>()
   for text in typed { words.push(Word.read(text) else return :unknown_word(text)) }
   if words.size % 2 != 0 { return :half_a_dish }
-  :dishes(List.filled_by(words.size / 2, index => dish_of(words, index)))
+  :dishes(dishes_of(words))
 }

@@ -2,8 +2,9 @@
 // and doesn't use the dealer's list.
 import ./barred
 import ./game { Game }
-import ./menu { Dish }
-import ./puzzle { Night, Order, Puzzle, deal, dish_of }
+import ./menu
+import ./orders { Order, dish_of, dishes_of, order_of }
+import ./puzzle { Night, Puzzle, deal }
 
 const foul: List<Text> = ["squawberry", "spicken", "spickled", "shart", "cumplings", "naked teans"]
 
@@ -22,11 +23,7 @@ fn arrangements(order: Order, from: Size = 0) -> List<Order> {
 }
 
 fn foul_dishes(orders: [Order]) -> List<Text> {
-  var dishes = Set<Dish>()
-  for order in orders {
-    for guest in 0..order.size / 2 { dishes.add(dish_of(order, guest)) }
-  }
-
+  dishes = Set.of(orders.flat_map(order => dishes_of(order)))
   dishes.map(dish => dish.name()).filter(name => foul.any(text => " {name} ".contains(" {text} ")))
 }
 
@@ -67,8 +64,6 @@ test "nothing foul is said or needed on a night whose first draw has a foul word
 test "nothing foul is said or needed on a night whose first draw has a foul dish" {
   expect foul_dishes(all_garbled(deal(:busy, 26635), is_noisy: each(false, true))) == []
 }
-
-fn order_of(dishes: [Dish]) -> Order { dishes.flat_map(dish => [dish.first, dish.second]) }
 
 test "two dishes are turned down as a final order just when they can make a foul word" {
   for at, first in menu.dishes {

@@ -2,10 +2,9 @@
 import ./barred { is_clean }
 import ./menu { Dish }
 import ./noise { Loss, leaves_one_dish }
+import ./orders { Order, dish_of, dishes_of, guest_with_endings }
 import ./pattern { Pattern }
-import ./puzzle {
-  Order, Puzzle, dish_of, fits_earlier_rounds, guest_with_endings, last_round, round_count,
-}
+import ./puzzle { Puzzle, fits_earlier_rounds, last_round, round_count }
 import ./words { Sound, Word }
 
 pub type Round = Size where it < round_count
@@ -250,8 +249,7 @@ pub fn Game.guess(edit self, round: Round, dish: Dish) -> Verdict {
   }
 
   proof puzzle.endings_name_one_guest(@puzzle, round, dish)
-  ordered = List.filled_by(@puzzle.night.guests, guest => dish_of(@puzzle.rounds[round], guest))
-  if ordered.find(dish) is some(guest) {
+  if dishes_of(@puzzle.rounds[round]).find(dish) is some(guest) {
     if @restored.has(dish) { return :repeated(guest) }
     proof puzzle.no_dish_is_served_twice(@puzzle, round, guest)
     @restored.push(dish)

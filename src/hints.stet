@@ -1,6 +1,7 @@
 // Hints, each of which follows one sound from the word that it opened to the word that it lands on.
 import ./game { Round }
-import ./puzzle { Order, Puzzle }
+import ./orders { Order }
+import ./puzzle { Puzzle }
 import ./words { Sound }
 
 // `round` is none for a sound of the final order.

@@ -5,8 +5,9 @@ import ./command { guest_names }
 import ./game { Game, Heard, Round, Skip, Verdict }
 import ./hints { Journey }
 import ./menu { Dish, spell }
-import ./puzzle { Night, Puzzle, dish_of, round_count }
+import ./orders { dish_of, dishes_of }
 import ./pattern { Pattern }
+import ./puzzle { Night, Puzzle, round_count }
 import ./words { Sound, Word }
 
 pub const help = """
@@ -176,9 +177,7 @@ pub fn final_board(game: Game, draft: [Dish?]) -> Text {
     """
 }
 
-fn dish_names(order: [Word]) -> Text {
-  List.filled_by(order.size / 2, guest => dish_of(order, guest).name()).join(", ")
-}
+fn dish_names(order: [Word]) -> Text { dishes_of(order).map(dish => dish.name()).join(", ") }
 
 pub fn exchange(spoken: [Word], said: [Word]) -> Text {
   proved require is_clean(said)

@@ -1,7 +1,8 @@
 // Which endings a noisy room drowns out. It takes only those that the player can do without.
 import ./menu { Dish }
+import ./orders { dish_of }
 import ./pattern { Pattern }
-import ./puzzle { Puzzle, dish_of, fits_earlier_rounds, round_count }
+import ./puzzle { Puzzle, fits_earlier_rounds, round_count }
 import ./words { Sound }
 
 // What's drowned of one dish.

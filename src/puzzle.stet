@@ -2,8 +2,10 @@
 import random
 import ./barred { is_clean, is_clean_however_garbled }
 import ./menu { Dish }
+import ./orders {
+  Order, dish_of, guest_with_endings, is_drawn_from, order_of, serves, share_no_dish,
+}
 import ./pattern { Pattern }
-import ./words { Word }
 
 pub const round_count = 3
 pub const last_round = round_count - 1
@@ -12,49 +14,6 @@ pub table Night | guests: Size {
   quiet         | 2
   busy          | 3
   bad           | 4
-}
-
-// A table's order, with two words for each guest.
-pub type Order = List<Word>
-
-pub fn dish_of(order: [Word], guest: Size) -> Dish {
-  require guest < order.size / 2
-  claim never panics
-  claim [result.first, result.second] == order[2 * guest..2 * guest + 2]
-
-  Dish { first: order[2 * guest], second: order[2 * guest + 1] }
-}
-
-// Garbling leaves a dish's endings alone, so they say whose it is.
-pub fn guest_with_endings(order: [Word], dish: Dish) -> Size? {
-  claim match result {
-    some(guest) => guest < order.size / 2 and dish_of(order, guest).has_endings_of(dish)
-    none => every guest in 0..order.size / 2 { not dish_of(order, guest).has_endings_of(dish) }
-  }
-
-  for guest in 0..order.size / 2 {
-    if dish_of(order, guest).has_endings_of(dish) { return guest }
-  }
-
-  none
-}
-
-// Every dish of the order is one of `offered`, and no two guests have the same one.
-pub spec fn is_drawn_from(order: Order, offered: [Dish]) -> Bool {
-  opaque
-  every guest in 0..order.size / 2 {
-    offered.has(dish_of(order, guest))
-      and every other in 0..guest { dish_of(order, other) != dish_of(order, guest) }
-  }
-}
-
-pub spec fn serves(order: Order, dish: Dish) -> Bool {
-  opaque
-  any guest in 0..order.size / 2 { dish_of(order, guest) == dish }
-}
-
-pub spec fn share_no_dish(a: Order, b: Order) -> Bool {
-  every guest in 0..a.size / 2 { not serves(b, dish_of(a, guest)) }
 }
 
 // The orders are kept as the guests gave them, so whatever the waiter says comes from the one
@@ -240,10 +199,7 @@ fn draw_order(
     invariant unserved == old unserved
 
     dishes = rng.sample(unserved, places / 2)
-    order: Order = List.filled_by(places, place => {
-      if place % 2 == 0 { dishes[place / 2].first } else { dishes[place / 2].second }
-    })
-
+    order = order_of(dishes)
     if (Set.of(order.map(word => word.sound)).size < places) != repeats_a_sound { continue }
     if pattern.garble(order).any(word => order.has(word)) { continue }
     prove every guest in 0..places / 2 { dish_of(order, guest) == dishes[guest] }

@@ -4,7 +4,8 @@ import ./game { Game, Round }
 import ./hints { Hints, Journey }
 import ./menu { Dish }
 import ./narration
-import ./puzzle { Order, Puzzle, dish_of, guest_with_endings, last_round, serves }
+import ./orders { Order, dish_of, guest_with_endings, order_of, serves }
+import ./puzzle { Puzzle, last_round }
 
 pub type Session {
   game: Game,
@@ -173,21 +174,6 @@ fn Session.guess(edit self, round: Round, dishes: [Dish]) -> Text {
   lines.join("\n")
 }
 
-fn spoken_words(draft: [Dish?]) -> Order {
-  claim result.size == 2 * draft.size
-  claim every guest, dish in draft { dish == dish_of(result, guest) }
-
-  List.filled_by(2 * draft.size, place => {
-    dish = draft[place / 2] else panic("every guest has a dish")
-    if place % 2 == 0 { dish.first } else { dish.second }
-  })
-}
-
-proof fn same_dishes(a: Order, b: Order) {
-  require a.size == b.size and a.size % 2 == 0
-  claim (a == b) == every guest in 0..a.size / 2 { dish_of(a, guest) == dish_of(b, guest) }
-}
-
 // Puts each dish in the draft, and tells the waiter once every guest has one. The draft is kept
 // after a miss, so that only the dishes that change have to be typed again.
 fn Session.order(edit self, dishes: [Dish]) -> Text {
@@ -222,9 +208,9 @@ fn Session.order(edit self, dishes: [Dish]) -> Text {
 
   @draft = draft
   if @draft.any(dish => dish is none) { return @question() }
-  spoken = spoken_words(@draft)
+  spoken = order_of(@draft.map(dish => dish else panic("every guest has a dish")))
   prove is_answer(@draft, @game.puzzle) == (spoken == @game.puzzle.answer()) by {
-    same_dishes(spoken, @game.puzzle.answer())
+    orders.same_dishes(spoken, @game.puzzle.answer())
   }
 
   match @game.order(spoken) {

@@ -1,10 +1,11 @@
 // Looks for foul words and dishes in all that a night can garble. It goes by how they're spelled,
 // and doesn't use the dealer's list.
 import ./barred
+import ./dealer { deal }
 import ./game { Game }
 import ./menu
 import ./orders { Order, dish_of, dishes_of, order_of }
-import ./puzzle { Night, Puzzle, deal }
+import ./puzzle { Night, Puzzle }
 
 const foul: List<Text> = ["squawberry", "spicken", "spickled", "shart", "cumplings", "naked teans"]
 

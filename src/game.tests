@@ -1,4 +1,5 @@
-import ./puzzle { Night, deal }
+import ./dealer { deal }
+import ./puzzle { Night }
 
 test "rounds open in turn, and only when every dish is restored" (night: Night, seed: Int) {
   var game = Game(deal(night, seed))

@@ -1,4 +1,4 @@
-import ./puzzle { deal }
+import ./dealer { deal }
 
 test "on a bad night, hints chase each other around the whole table" (seed: Int, round: Round?) {
   puzzle = deal(:bad, seed)

@@ -1,6 +1,6 @@
 // Checks lookups from the typed line to the printed reply.
+import ./dealer { deal }
 import ./menu
-import ./puzzle { deal }
 import ./session { Session }
 import ./words { Sound, Word }
 

@@ -1,6 +1,7 @@
 // The Waiter's Mixed Words, a word puzzle that reads and prints whole lines.
 import cli
 import io
+import ./dealer
 import ./narration
 import ./puzzle { Night }
 import ./session { Session }
@@ -20,7 +21,7 @@ const fresh_seeds = 1_000_000
 fn main() -> u8 {
   options = cli.read<Options>("waiter") catch e { return cli.report(e) }
   seed = options.seed else Random.below(fresh_seeds)
-  var session = Session(puzzle.deal(options.night, seed), options.noisy), input = io.stdin()
+  var session = Session(dealer.deal(options.night, seed), options.noisy), input = io.stdin()
   Console.print("{narration.welcome(options.night, seed, options.noisy)}\n\n{session.question()}\n")
   while not session.is_over {
     line = input.read_line() catch e { return io.report(1, "waiter: {e}") }

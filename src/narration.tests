@@ -1,4 +1,4 @@
-import ./puzzle { deal }
+import ./dealer { deal }
 
 // The columns have to line up, which test/player.py doesn't look at.
 test "the chart has each round's own sounds, as ordered and as he said them" {

@@ -1,5 +1,6 @@
+import ./dealer { deal }
 import ./plain_noise { plain_loss }
-import ./puzzle { Night, deal }
+import ./puzzle { Night }
 
 fn losses(night: Night, seed: Int, round: Size) -> List<Loss> {
   puzzle = deal(night, seed)

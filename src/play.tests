@@ -1,8 +1,9 @@
 // Plays generated nights, mistakes and all, beside a plain model that's written from NOTES.md.
 // The model takes the puzzle and the spelling from the program, and none of its rules.
+import ./dealer { deal }
 import ./menu { Dish, spell }
 import ./plain_noise { fitting_patterns, plain_loss }
-import ./puzzle { Night, Puzzle, deal }
+import ./puzzle { Night, Puzzle }
 import ./session { Session }
 import ./words { Word }
 

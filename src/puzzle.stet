@@ -1,10 +1,7 @@
-// Deals a night's puzzle: a hidden pattern, the rounds that show it, and the final order.
-import random
+// A night's puzzle: a hidden pattern, the rounds that show it, and the final order.
 import ./barred { is_clean, is_clean_however_garbled }
 import ./menu { Dish }
-import ./orders {
-  Order, dish_of, guest_with_endings, is_drawn_from, order_of, serves, share_no_dish,
-}
+import ./orders { Order, dish_of, guest_with_endings, is_drawn_from, share_no_dish }
 import ./pattern { Pattern }
 
 pub const round_count = 3
@@ -14,6 +11,27 @@ pub table Night | guests: Size {
   quiet         | 2
   busy          | 3
   bad           | 4
+}
+
+// No two places open with the same sound in every round.
+pub spec fn are_told_apart(rounds: [Order], places: Size) -> Bool {
+  require every order in rounds { order.size == places }
+
+  every a in 0..places {
+    every b in 0..a {
+      any order in rounds { order[a].sound != order[b].sound }
+    }
+  }
+}
+
+// Every dish is from the menu, and none is served twice in a night.
+pub spec fn serves_each_dish_once(rounds: [Order], final_order: Order) -> Bool {
+  (every round, order in rounds {
+    is_drawn_from(order, menu.dishes)
+      and every earlier in 0..round { share_no_dish(order, rounds[earlier]) }
+  })
+    and is_drawn_from(final_order, menu.dishes)
+    and every order in rounds { share_no_dish(final_order, order) }
 }
 
 // The orders are kept as the guests gave them, so whatever the waiter says comes from the one
@@ -26,23 +44,30 @@ pub type Puzzle {
 }
   claim @pattern.sources.size == 2 * @night.guests and @final_order.size == 2 * @night.guests
   claim @rounds.size == round_count and every order in @rounds { order.size == 2 * @night.guests }
-  claim every a in 0..@final_order.size {
-    every b in 0..a {
-      any order in @rounds { order[a].sound != order[b].sound }
-    }
-  }
-
-  // Every dish is from the menu, and none is served twice in a night.
-  claim every round, order in @rounds {
-    is_drawn_from(order, menu.dishes)
-      and every earlier in 0..round { share_no_dish(order, @rounds[earlier]) }
-  }
-  claim is_drawn_from(@final_order, menu.dishes)
-    and every order in @rounds { share_no_dish(@final_order, order) }
+  claim are_told_apart(@rounds, @final_order.size)
+  claim serves_each_dish_once(@rounds, @final_order)
 
   // A round is garbled just one way, but the player can put the final order's sounds anywhere.
   claim every order in @rounds { is_clean(@pattern.garble(order)) }
   claim is_clean_however_garbled(@final_order)
+
+// Only this module can build a Puzzle, so the dealer proves its claims here.
+pub fn Puzzle.new(
+  night: Night,
+  take pattern: Pattern,
+  take rounds: List<Order>,
+  take final_order: Order,
+) -> Puzzle {
+  proved require pattern.sources.size == 2 * night.guests and final_order.size == 2 * night.guests
+  proved require rounds.size == round_count
+  proved require every order in rounds { order.size == 2 * night.guests }
+  proved require are_told_apart(rounds, final_order.size)
+  proved require serves_each_dish_once(rounds, final_order)
+  proved require every order in rounds { is_clean(pattern.garble(order)) }
+  proved require is_clean_however_garbled(final_order)
+
+  Puzzle { night, pattern, rounds, final_order }
+}
 
 // Returns what the player has to say for the final order to come out right.
 pub fn Puzzle.answer(self) -> Order {
@@ -76,13 +101,9 @@ proof fn alike_places_are_one(puzzle: Puzzle, a: Size, b: Size) {
 }
 
 // Two places that had the same sound in all of these orders could be mistaken for each other.
-fn tell_places_apart(orders: [Order], places: Size) -> Bool {
+pub fn tell_places_apart(orders: [Order], places: Size) -> Bool {
   require every order in orders { order.size == places }
-  claim result == every a in 0..places {
-    every b in 0..a {
-      any order in orders { order[a].sound != order[b].sound }
-    }
-  }
+  claim result == are_told_apart(orders, places)
 
   for a in 0..places {
     for b in 0..a {
@@ -156,89 +177,6 @@ proof fn rivals_come_from_alike_places(puzzle: Puzzle) {
       spec b = puzzle.pattern.sources[place]
       prove puzzle.are_alike(a, b) and puzzle.are_alike(b, a)
     }
-  }
-}
-
-fn draw_loop_sizes(night: Night, edit rng: random.Rng) -> List<Size> {
-  match night {
-    :quiet => [2, 2]
-    :busy => if rng.chance(0.5) { [3, 3] } else { [2, 4] }
-    :bad => [8]
-  }
-}
-
-fn draw_pattern(night: Night, edit rng: random.Rng) -> Pattern {
-  claim result.sources.size == 2 * night.guests
-
-  var pattern = Pattern(2 * night.guests)
-  var places = List.filled_by(2 * night.guests, place => Size(place))
-  rng.shuffle(edit places)
-  for size in draw_loop_sizes(night, edit rng) {
-    members = places.split_off(places.size - size)
-    for place in members[1..] { pattern.trade(members[0], place) }
-  }
-
-  pattern
-}
-
-// Draws an order in which the pattern changes every word, and takes its dishes out of `unserved`.
-fn draw_order(
-  pattern: Pattern,
-  repeats_a_sound: Bool,
-  edit unserved: List<Dish>,
-  edit rng: random.Rng,
-) -> Order {
-  proved require unserved.all_distinct(dish => dish)
-  claim result.size == pattern.sources.size
-  claim is_drawn_from(result, old unserved)
-  claim unserved.all_distinct(dish => dish)
-  claim every dish in unserved { (old unserved).has(dish) and not serves(result, dish) }
-
-  places = pattern.sources.size
-  loop {
-    invariant unserved == old unserved
-
-    dishes = rng.sample(unserved, places / 2)
-    order = order_of(dishes)
-    if (Set.of(order.map(word => word.sound)).size < places) != repeats_a_sound { continue }
-    if pattern.garble(order).any(word => order.has(word)) { continue }
-    prove every guest in 0..places / 2 { dish_of(order, guest) == dishes[guest] }
-    unserved.retain(dish => not dishes.has(dish))
-    return order
-  }
-}
-
-// Each round repeats a sound, so that no round gives the pattern away by itself. The final order
-// repeats none, so that it has one answer, which takes the whole pattern to find.
-pub fn deal(night: Night, seed: Int) -> Puzzle {
-  claim result.night == night
-
-  var rng = random.new(seed)
-  pattern = draw_pattern(night, edit rng)
-  proof menu.no_two_dishes_end_alike()
-  loop {
-    var unserved = copy menu.dishes, rounds = List<Order>()
-    for _ in 0..round_count {
-      invariant unserved.all_distinct(dish => dish)
-      invariant every dish in unserved {
-        menu.dishes.has(dish) and every order in rounds { not serves(order, dish) }
-      }
-
-      invariant every round, order in rounds {
-        is_drawn_from(order, menu.dishes)
-          and every earlier in 0..round { share_no_dish(order, rounds[earlier]) }
-      }
-
-      rounds.push(draw_order(pattern, true, edit unserved, edit rng))
-    }
-
-    if not tell_places_apart(rounds, pattern.sources.size) { continue }
-    final_order = draw_order(pattern, false, edit unserved, edit rng)
-
-    // This comes after the whole draw, so that a seed with nothing barred keeps its puzzle.
-    if rounds.any(order => barred.is_in(pattern.garble(order))) { continue }
-    if barred.can_be_made_from(final_order) { continue }
-    return Puzzle { night, pattern, rounds, final_order }
   }
 }
 

@@ -1,4 +1,4 @@
-import ./puzzle { deal }
+import ./dealer { deal }
 
 // In this puzzle, the first round is bacon sandwich, treacle tart and jelly beans.
 fn busy_night() -> Session { Session(deal(:busy, 1)) }

@@ -2,10 +2,11 @@
 // puzzles that seeds give.
 import random
 import ./barred
+import ./fitting { tell_places_apart }
 import ./menu { Dish }
 import ./orders { Order, dish_of, is_drawn_from, order_of, serves, share_no_dish }
 import ./pattern { Pattern }
-import ./puzzle { Night, Puzzle, round_count, tell_places_apart }
+import ./puzzle { Night, Puzzle, round_count }
 
 fn draw_loop_sizes(night: Night, edit rng: random.Rng) -> List<Size> {
   match night {

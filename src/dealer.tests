@@ -1,34 +1,10 @@
-// Counts the ways to give each place a source, after those in `chosen`, that explain all the
-// orders.
-fn count_fits(pattern: Pattern, orders: [Order], chosen: List<Int> = []) -> Int {
-  place = chosen.size
-  if place == pattern.sources.size { return 1 }
-  var count = 0
-  for source in 0..pattern.sources.size {
-    explains = orders.all(order => pattern.garble(order)[place].sound == order[source].sound)
-    if explains and not chosen.has(source) {
-      count += count_fits(pattern, orders, chosen + [source])
-    }
-  }
-
-  count
-}
+import ./plain_fitting { fitting_patterns }
 
 test "the rounds fit one pattern together, and none does alone" (night: Night, seed: Int) {
   puzzle = deal(night, seed)
-  expect count_fits(puzzle.pattern, puzzle.rounds) == 1
-  for order in puzzle.rounds { expect count_fits(puzzle.pattern, [order]) > 1 }
-  expect count_fits(puzzle.pattern, [puzzle.final_order]) == 1
-}
-
-test "round 3 is needed just when several patterns fit rounds 1 and 2" (night: Night, seed: Int) {
-  puzzle = deal(night, seed)
-  expect puzzle.needs_last_round() == (count_fits(puzzle.pattern, puzzle.rounds[..2]) > 1)
-}
-
-test "every kind of night has seeds that need round 3, and seeds that don't" {
-  (night, seed) = each((Night.quiet, 1), (Night.busy, 4), (Night.bad, 1))
-  expect deal(night, seed).needs_last_round() and not deal(night, 2).needs_last_round()
+  expect fitting_patterns(puzzle.pattern, puzzle.rounds).size == 1
+  for order in puzzle.rounds { expect fitting_patterns(puzzle.pattern, [order]).size > 1 }
+  expect fitting_patterns(puzzle.pattern, [puzzle.final_order]).size == 1
 }
 
 test "every dish is from the menu, is served once and has both words garbled" (

@@ -1,10 +1,11 @@
 // The rules of play: what a guess does, and how far the player has come.
 import ./barred { is_clean }
+import ./fitting { fits_earlier_rounds, has_rival_pattern, needs_last_round }
 import ./menu { Dish }
 import ./noise { Loss, leaves_one_dish }
 import ./orders { Order, dish_of, dishes_of, guest_with_endings }
 import ./pattern { Pattern }
-import ./puzzle { Puzzle, fits_earlier_rounds, last_round, round_count }
+import ./puzzle { Puzzle, last_round, round_count }
 import ./words { Sound, Word }
 
 pub type Round = Size where it < round_count
@@ -17,7 +18,7 @@ pub type Game {
   pub readonly slips: Int = 0,
   pub readonly has_skipped: Bool = false,
 }
-  claim if @has_skipped { not @puzzle.has_rival_pattern() }
+  claim if @has_skipped { not has_rival_pattern(@puzzle) }
 
 // The first three cases hold the guest whose dish has the guess's endings. The last two stand in
 // for `fits_nobody` while a dish is drowned, and cover a wrong guess that has its endings too.
@@ -181,7 +182,7 @@ pub proof fn final_order_needs_no_guess(game: Game, other: Pattern) {
   claim other == game.puzzle.pattern
 
   // After a skip, Game's own claim rules out any other pattern.
-  if not game.has_skipped { puzzle.only_one_pattern_fits(game.puzzle, other) }
+  if not game.has_skipped { fitting.only_one_pattern_fits(game.puzzle, other) }
 }
 
 pub type Skip = skipped | too_early | round_is_needed | no_round_left
@@ -191,7 +192,7 @@ pub fn Game.skip(edit self) -> Skip {
   claim result == match (old self).open_round() {
     none => Skip.no_round_left
     some(0 | 1) => Skip.too_early
-    some(_) => if @puzzle.has_rival_pattern() { Skip.round_is_needed } else { Skip.skipped }
+    some(_) => if has_rival_pattern(@puzzle) { Skip.round_is_needed } else { Skip.skipped }
   }
 
   claim if result is :skipped { @has_skipped and @open_round() is none } else { self == old self }
@@ -200,7 +201,7 @@ pub fn Game.skip(edit self) -> Skip {
 
   round = @open_round() else return :no_round_left
   if round < last_round { return :too_early }
-  if @puzzle.needs_last_round() { return :round_is_needed }
+  if needs_last_round(@puzzle) { return :round_is_needed }
   @has_skipped = true
   :skipped
 }

@@ -1,8 +1,9 @@
 // Which endings a noisy room drowns out. It takes only those that the player can do without.
+import ./fitting { fits_earlier_rounds }
 import ./menu { Dish }
 import ./orders { dish_of }
 import ./pattern { Pattern }
-import ./puzzle { Puzzle, fits_earlier_rounds, round_count }
+import ./puzzle { Puzzle, round_count }
 import ./words { Sound }
 
 // What's drowned of one dish.

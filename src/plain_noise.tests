@@ -1,31 +1,14 @@
 // A slow model of what's drowned, which tries every pattern. It uses none of noise.stet's code.
 import ./menu
 import ./noise { Loss }
+import ./plain_fitting { fitting_patterns }
 import ./puzzle { Puzzle }
-
-// Lists the ways to say where each place's sound lands, after those in `chosen`, that explain the
-// rounds before this one.
-pub fn fitting_patterns(puzzle: Puzzle, round: Size, chosen: List<Int> = []) -> List<List<Int>> {
-  place = chosen.size
-  if place == puzzle.final_order.size { return [chosen] }
-  var found = List<List<Int>>()
-  for landing in 0..puzzle.final_order.size {
-    explains = puzzle.rounds[..round].all(
-      order => puzzle.pattern.garble(order)[landing].sound == order[place].sound
-    )
-    if explains and not chosen.has(landing) {
-      found.append(fitting_patterns(puzzle, round, chosen + [landing]))
-    }
-  }
-
-  found
-}
 
 // This follows NOTES.md word for word, and looks only at what the waiter said in this round.
 pub fn plain_loss(puzzle: Puzzle, round: Size, guest: Size) -> Loss {
   if round == 0 { return :nothing }
   said = puzzle.pattern.garble(puzzle.rounds[round])
-  patterns = fitting_patterns(puzzle, round)
+  patterns = fitting_patterns(puzzle.pattern, puzzle.rounds[..round])
   could_be = menu.dishes.filter(dish => patterns.any(landings => {
     said[landings[2 * guest]].sound == dish.first.sound
       and said[landings[2 * guest + 1]].sound == dish.second.sound

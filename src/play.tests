@@ -2,7 +2,8 @@
 // The model takes the puzzle and the spelling from the program, and none of its rules.
 import ./dealer { deal }
 import ./menu { Dish, spell }
-import ./plain_noise { fitting_patterns, plain_loss }
+import ./plain_fitting { fitting_patterns }
+import ./plain_noise { plain_loss }
 import ./puzzle { Night, Puzzle }
 import ./session { Session }
 import ./words { Word }
@@ -137,7 +138,7 @@ fn Model.check_skip(edit self, reply: Str) {
     expect reply == "Not yet. Restore this round first."
   } else if @stage == final_stage {
     expect reply == "There's no round left to skip."
-  } else if fitting_patterns(@puzzle, 2).size > 1 {
+  } else if fitting_patterns(@puzzle.pattern, @puzzle.rounds[..2]).size > 1 {
     expect reply.starts_with("Not yet. Restore this round first.\nRounds 1 and 2 fit more than one")
   } else {
     @has_skipped = true

@@ -77,109 +77,6 @@ pub fn Puzzle.answer(self) -> Order {
   @pattern.ungarble(@final_order)
 }
 
-// Any pattern that garbles the rounds as the waiter did is the waiter's pattern.
-pub proof fn only_one_pattern_fits(puzzle: Puzzle, other: Pattern) {
-  require other.sources.size == puzzle.pattern.sources.size
-  require every order in puzzle.rounds { other.garble(order) == puzzle.pattern.garble(order) }
-  claim other == puzzle.pattern
-
-  prove every place in 0..other.sources.size {
-    other.sources[place] == puzzle.pattern.sources[place]
-  } by {
-    spec a = other.sources[place]
-    spec b = puzzle.pattern.sources[place]
-
-    // Both patterns bring the same sound here in every round, so their sources always sound alike.
-    alike_places_are_one(puzzle, a, b)
-  }
-}
-
-proof fn alike_places_are_one(puzzle: Puzzle, a: Size, b: Size) {
-  require a < puzzle.final_order.size and b < puzzle.final_order.size
-  require every order in puzzle.rounds { order[a].sound == order[b].sound }
-  claim a == b
-}
-
-// Two places that had the same sound in all of these orders could be mistaken for each other.
-pub fn tell_places_apart(orders: [Order], places: Size) -> Bool {
-  require every order in orders { order.size == places }
-  claim result == are_told_apart(orders, places)
-
-  for a in 0..places {
-    for b in 0..a {
-      if orders.all(order => order[a].sound == order[b].sound) { return false }
-    }
-  }
-
-  true
-}
-
-// The pattern garbles each round before this one as the waiter did.
-pub spec fn fits_earlier_rounds(puzzle: Puzzle, round: Size, pattern: Pattern) -> Bool {
-  require round < round_count
-
-  pattern.sources.size == puzzle.final_order.size and every earlier in 0..round {
-    pattern.garble(puzzle.rounds[earlier]) == puzzle.pattern.garble(puzzle.rounds[earlier])
-  }
-}
-
-// A pattern that isn't the waiter's fits the rounds before the last.
-pub spec fn Puzzle.has_rival_pattern(self) -> Bool {
-  opaque
-  any other: Pattern {
-    other != @pattern and fits_earlier_rounds(self, last_round, other)
-  }
-}
-
-pub fn Puzzle.needs_last_round(self) -> Bool {
-  claim result == @has_rival_pattern()
-
-  proof rivals_come_from_alike_places(self)
-  not tell_places_apart(@rounds[..last_round], @final_order.size)
-}
-
-// The two places open with the same sound in each round before the last.
-spec fn Puzzle.are_alike(self, a: Size, b: Size) -> Bool {
-  require a < @final_order.size and b < @final_order.size
-
-  every order in @rounds[..last_round] { order[a].sound == order[b].sound }
-}
-
-proof fn rivals_come_from_alike_places(puzzle: Puzzle) {
-  spec has_alike_places = any a in 0..puzzle.final_order.size {
-    any b in 0..a { puzzle.are_alike(a, b) }
-  }
-
-  claim puzzle.has_rival_pattern() == has_alike_places
-
-  // The waiter's pattern still fits if two alike places trade their landings.
-  prove every a in 0..puzzle.final_order.size {
-    every b in 0..a {
-      if puzzle.are_alike(a, b) { puzzle.has_rival_pattern() }
-    }
-  } by {
-    spec rival =
-      puzzle.pattern.traded(puzzle.pattern.destinations[a], puzzle.pattern.destinations[b])
-    prove rival != puzzle.pattern  // The two places have different landings.
-    prove if puzzle.are_alike(a, b) { fits_earlier_rounds(puzzle, last_round, rival) }
-  }
-
-  // A pattern that fits takes each sound from a place that's like the one the waiter takes it from.
-  prove every other: Pattern {
-    if fits_earlier_rounds(puzzle, last_round, other) and not has_alike_places {
-      other == puzzle.pattern
-    }
-  } by {
-    prove every place in 0..other.sources.size {
-      other.sources[place] == puzzle.pattern.sources[place]
-    } by {
-      spec a = other.sources[place]
-      spec b = puzzle.pattern.sources[place]
-      prove puzzle.are_alike(a, b) and puzzle.are_alike(b, a)
-    }
-  }
-}
-
 // Any dish of the menu that has the endings which the waiter said is the one that was ordered.
 pub proof fn only_one_dish_fits(puzzle: Puzzle, round: Size, guest: Size, dish: Dish) {
   require round < round_count and guest < puzzle.night.guests and menu.dishes.has(dish)

@@ -1,5 +1,6 @@
 // One night's conversation: takes the player's lines, and returns the replies. It uses no ports.
 import ./command
+import ./fitting { has_rival_pattern }
 import ./game { Game, Round }
 import ./hints { Hints, Journey }
 import ./menu { Dish }
@@ -84,7 +85,7 @@ pub fn Session.reply(edit self, line: Str) -> Text {
   // Only a skip that's typed in round 3 leaves it out, and it does unless the pattern needs it.
   spec skips = command.parse(line) is :skip
     and (old @game).open_round() == last_round
-    and not (old @game).puzzle.has_rival_pattern()
+    and not has_rival_pattern((old @game).puzzle)
   claim @game.has_skipped == (old @game.has_skipped or skips)
 
   // Dishes answer the question that was open when they were typed.

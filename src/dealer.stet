@@ -2,9 +2,10 @@
 // puzzles that seeds give.
 import random
 import ./barred
-import ./fitting { tell_places_apart }
 import ./menu { Dish }
-import ./orders { Order, dish_of, is_drawn_from, order_of, serves, share_no_dish }
+import ./orders {
+  Order, dish_of, is_drawn_from, order_of, serves, share_no_dish, tell_places_apart,
+}
 import ./pattern { Pattern }
 import ./puzzle { Night, Puzzle, round_count }
 

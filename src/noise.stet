@@ -1,7 +1,7 @@
 // Which endings a noisy room drowns out. It takes only those that the player can do without.
-import ./fitting { fits_earlier_rounds }
+import ./fitting { fits_earlier_rounds, fits_just_when_alike }
 import ./menu { Dish }
-import ./orders { dish_of }
+import ./orders { are_alike, dish_of }
 import ./pattern { Pattern }
 import ./puzzle { Puzzle, round_count }
 import ./words { Sound }
@@ -50,6 +50,9 @@ pub spec fn leaves_one_dish(puzzle: Puzzle, round: Size, guest: Size, lost: Loss
 // player can't yet tell which of their two sounds went where.
 fn could_lend(puzzle: Puzzle, round: Size, place: Size, home: Size, sound: Sound) -> Bool {
   require round < round_count and place < puzzle.final_order.size and home < puzzle.final_order.size
+  claim result
+    == (puzzle.rounds[round][place].sound == sound
+      and are_alike(puzzle.rounds[..round], place, home))
 
   puzzle.rounds[round][place].sound == sound
     and puzzle.rounds[..round].all(order => order[place].sound == order[home].sound)
@@ -62,6 +65,7 @@ fn openings_fit(puzzle: Puzzle, round: Size, guest: Size, dish: Dish) -> Bool {
   claim result == any pattern: Pattern { points_to(puzzle, round, guest, pattern, dish) }
 
   places = puzzle.final_order.size
+  spec waiters = puzzle.pattern
   for a in 0..places {
     invariant every tried in 0..a {
       every b in 0..places {
@@ -74,56 +78,30 @@ fn openings_fit(puzzle: Puzzle, round: Size, guest: Size, dish: Dish) -> Bool {
     if not could_lend(puzzle, round, a, 2 * guest, dish.first.sound) { continue }
     for b in 0..places {
       if b != a and could_lend(puzzle, round, b, 2 * guest + 1, dish.second.sound) {
-        proof alike_places_can_be_mixed_up(puzzle, round, guest, a, b, dish)
+        // Start from the waiter's pattern, and have it take each of the two sounds from the guest.
+        spec halfway = waiters.traded(waiters.destinations[a], waiters.destinations[2 * guest])
+        spec mixed_up = halfway.traded(waiters.destinations[b], halfway.destinations[2 * guest + 1])
+        proof fits_just_when_alike(mixed_up, waiters, puzzle.rounds[..round])
+        prove points_to(puzzle, round, guest, mixed_up, dish)
         return true
       }
     }
   }
 
+  // A pattern that pointed to the dish would have taken its sounds from two places that were tried.
   prove every pattern: Pattern { not points_to(puzzle, round, guest, pattern, dish) } by {
-    only_alike_places_are_mixed_up(puzzle, round, guest, pattern, dish)
+    prove if points_to(puzzle, round, guest, pattern, dish) {
+      a = waiters.sources[pattern.destinations[2 * guest]]
+      b = waiters.sources[pattern.destinations[2 * guest + 1]]
+      a != b
+        and could_lend(puzzle, round, a, 2 * guest, dish.first.sound)
+        and could_lend(puzzle, round, b, 2 * guest + 1, dish.second.sound)
+    } by {
+      fits_just_when_alike(pattern, waiters, puzzle.rounds[..round])
+    }
   }
 
   false
-}
-
-proof fn only_alike_places_are_mixed_up(
-  puzzle: Puzzle,
-  round: Size,
-  guest: Size,
-  pattern: Pattern,
-  dish: Dish,
-) {
-  require round < round_count and guest < puzzle.night.guests
-  claim if points_to(puzzle, round, guest, pattern, dish) {
-    a = puzzle.pattern.sources[pattern.destinations[2 * guest]]
-    b = puzzle.pattern.sources[pattern.destinations[2 * guest + 1]]
-    a != b
-      and could_lend(puzzle, round, a, 2 * guest, dish.first.sound)
-      and could_lend(puzzle, round, b, 2 * guest + 1, dish.second.sound)
-  }
-}
-
-proof fn alike_places_can_be_mixed_up(
-  puzzle: Puzzle,
-  round: Size,
-  guest: Size,
-  a: Size,
-  b: Size,
-  dish: Dish,
-) {
-  require round < round_count and guest < puzzle.night.guests
-  require a < puzzle.final_order.size and b < puzzle.final_order.size and a != b
-  require could_lend(puzzle, round, a, 2 * guest, dish.first.sound)
-  require could_lend(puzzle, round, b, 2 * guest + 1, dish.second.sound)
-  claim any pattern: Pattern { points_to(puzzle, round, guest, pattern, dish) }
-
-  // Start from the waiter's pattern, and have it take each of the two sounds from the guest.
-  spec landings = puzzle.pattern.destinations
-  spec halfway = puzzle.pattern.traded(landings[a], landings[2 * guest])
-  prove fits_earlier_rounds(puzzle, round, halfway)
-  spec mixed_up = halfway.traded(landings[b], halfway.destinations[2 * guest + 1])
-  prove fits_earlier_rounds(puzzle, round, mixed_up)
 }
 
 pub fn loss(puzzle: Puzzle, round: Size, guest: Size) -> Loss {

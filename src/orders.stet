@@ -1,4 +1,4 @@
-// A table's order, which can be read as words or as dishes.
+// A table's order as words and as dishes, and how several orders compare.
 import ./menu { Dish }
 import ./words { Word }
 
@@ -64,4 +64,32 @@ pub spec fn share_no_dish(a: Order, b: Order) -> Bool {
 pub proof fn same_dishes(a: Order, b: Order) {
   require a.size == b.size and a.size % 2 == 0
   claim (a == b) == every guest in 0..a.size / 2 { dish_of(a, guest) == dish_of(b, guest) }
+}
+
+// The two places open with the same sound in each of these rounds.
+pub spec fn are_alike(rounds: [Order], a: Size, b: Size) -> Bool {
+  require every order in rounds { a < order.size and b < order.size }
+
+  every order in rounds { order[a].sound == order[b].sound }
+}
+
+pub spec fn are_told_apart(rounds: [Order], places: Size) -> Bool {
+  require every order in rounds { order.size == places }
+
+  every a in 0..places {
+    every b in 0..a { not are_alike(rounds, a, b) }
+  }
+}
+
+pub fn tell_places_apart(rounds: [Order], places: Size) -> Bool {
+  require every order in rounds { order.size == places }
+  claim result == are_told_apart(rounds, places)
+
+  for a in 0..places {
+    for b in 0..a {
+      if rounds.all(order => order[a].sound == order[b].sound) { return false }
+    }
+  }
+
+  true
 }

@@ -1,7 +1,7 @@
 // A night's puzzle: a hidden pattern, the rounds that show it, and the final order.
 import ./barred { is_clean, is_clean_however_garbled }
 import ./menu { Dish }
-import ./orders { Order, dish_of, guest_with_endings, is_drawn_from, share_no_dish }
+import ./orders { Order, are_told_apart, dish_of, guest_with_endings, is_drawn_from, share_no_dish }
 import ./pattern { Pattern }
 
 pub const round_count = 3
@@ -11,17 +11,6 @@ pub table Night | guests: Size {
   quiet         | 2
   busy          | 3
   bad           | 4
-}
-
-// No two places open with the same sound in every round.
-pub spec fn are_told_apart(rounds: [Order], places: Size) -> Bool {
-  require every order in rounds { order.size == places }
-
-  every a in 0..places {
-    every b in 0..a {
-      any order in rounds { order[a].sound != order[b].sound }
-    }
-  }
 }
 
 // Every dish is from the menu, and none is served twice in a night.

@@ -20,6 +20,18 @@ pub type Game {
 }
   claim if @has_skipped { not has_rival_pattern(@puzzle) }
 
+// The fields of a Game that play can change.
+pub type Progress = restored | slips | has_skipped
+
+pub spec fn changes_only(before: Game, after: Game, changed: [Progress]) -> Bool {
+  after == Game {
+    ..before,
+    restored: if changed.has(:restored) { after.restored } else { before.restored },
+    slips: if changed.has(:slips) { after.slips } else { before.slips },
+    has_skipped: if changed.has(:has_skipped) { after.has_skipped } else { before.has_skipped },
+  }
+}
+
 // The first three cases hold the guest whose dish has the guess's endings. The last two stand in
 // for `fits_nobody` while a dish is drowned, and cover a wrong guess that has its endings too.
 pub type Verdict =
@@ -142,7 +154,7 @@ pub proof fn every_dish_can_be_worked_out(
 
 // Returns how many rounds have to be restored before the final order.
 pub fn Game.rounds_to_play(self) -> Size {
-  if @has_skipped { last_round } else { round_count }
+  if @has_skipped { round_count - 1 } else { round_count }
 }
 
 // Returns the round that's being played, or none when it's time for the final order.
@@ -189,15 +201,14 @@ pub type Skip = skipped | too_early | round_is_needed | no_round_left
 
 // Leaves out the last round, unless the player would then have to guess at the pattern.
 pub fn Game.skip(edit self) -> Skip {
+  claim changes_only(old self, self, [:has_skipped])
   claim result == match (old self).open_round() {
     none => Skip.no_round_left
-    some(0 | 1) => Skip.too_early
+    some(round) if round < last_round => Skip.too_early
     some(_) => if has_rival_pattern(@puzzle) { Skip.round_is_needed } else { Skip.skipped }
   }
 
   claim if result is :skipped { @has_skipped and @open_round() is none } else { self == old self }
-  claim @puzzle == old @puzzle and @is_noisy == old @is_noisy
-  claim @restored == old @restored and @slips == old @slips
 
   round = @open_round() else return :no_round_left
   if round < last_round { return :too_early }
@@ -207,13 +218,14 @@ pub fn Game.skip(edit self) -> Skip {
 }
 
 pub fn Game.guess(edit self, round: Round, dish: Dish) -> Verdict {
+  claim changes_only(old self, self, [:restored, :slips])
+
   spec was_ordered = any guest in 0..(old @puzzle).night.guests {
     dish_of((old @puzzle).rounds[round], guest) == dish
   }
 
   claim (result is :right(_)) == (was_ordered and not (old @restored).has(dish))
   claim @restored == if result is :right(_) { old @restored + [dish] } else { old @restored }
-  claim @puzzle == old @puzzle and @is_noisy == old @is_noisy and @has_skipped == old @has_skipped
 
   // Naming one guest's dish restores nobody else's, in this round or another.
   claim every any_round in 0..round_count {
@@ -304,12 +316,11 @@ pub fn Game.order(edit self, spoken: [Word]) -> Service {
   require spoken.size == @puzzle.final_order.size
   proved require @open_round() is none
   proved require every place, word in spoken { word.ending == @puzzle.final_order[place].ending }
+  claim changes_only(old self, self, [:slips])
   claim (result is :served) == (@puzzle.pattern.garble(spoken) == @puzzle.final_order)
   claim (result is :served) == (spoken == @puzzle.answer())
   claim if result is :garbled(said) { said == @puzzle.pattern.garble(spoken) and is_clean(said) }
   claim @slips == old @slips + if result is :garbled(_) { 1 } else { 0 }
-  claim @puzzle == old @puzzle and @is_noisy == old @is_noisy and @restored == old @restored
-  claim @has_skipped == old @has_skipped
 
   // An order is a slip only if it has no sound to spare, and what's called spare or missing is.
   claim every sound: Sound {

@@ -1,7 +1,7 @@
 // One night's conversation: takes the player's lines, and returns the replies. It uses no ports.
 import ./command
 import ./fitting { has_rival_pattern }
-import ./game { Game, Round }
+import ./game { Game, Round, changes_only }
 import ./hints { Hints, Journey }
 import ./menu { Dish }
 import ./narration
@@ -77,7 +77,7 @@ pub fn Session.question(self) -> Text {
 
 pub fn Session.reply(edit self, line: Str) -> Text {
   proved require not @is_over
-  claim @game.puzzle == old @game.puzzle and @game.is_noisy == old @game.is_noisy
+  claim changes_only(old @game, @game, [:restored, :slips, :has_skipped])
 
   // Only quitting, giving up or the right final order ends the night.
   claim @is_over == (command.parse(line) is :quit | :give_up or is_answer(@draft, @game.puzzle))
@@ -91,12 +91,10 @@ pub fn Session.reply(edit self, line: Str) -> Text {
   // Dishes answer the question that was open when they were typed.
   claim match (command.parse(line), (old @game).open_round()) {
     (:dishes(named), some(round)) => restores_just(old @game, @game, round, named) and not @is_over
-    (:dishes(named), none) => @game.restored == old @game.restored
+    (:dishes(named), none) => changes_only(old @game, @game, [:slips])
       and if gives_answer(named, @game.puzzle) { @is_over }
-    (:skip, _) if skips => @game.open_round() is none
-      and not @is_over
-      and @game.restored == old @game.restored
-      and @game.slips == old @game.slips
+    (:skip, _) if skips =>
+      @game.open_round() is none and not @is_over and changes_only(old @game, @game, [:has_skipped])
     else => @game == old @game
   }
 
@@ -157,8 +155,8 @@ fn Session.skip(edit self) -> Text {
 
 // The whole line answers one round, so a dish after the one that ends it can't count in the next.
 fn Session.guess(edit self, round: Round, dishes: [Dish]) -> Text {
-  claim @game.puzzle == old @game.puzzle and @draft == old @draft and @is_over == old @is_over
-  claim @game.is_noisy == old @game.is_noisy and @game.has_skipped == old @game.has_skipped
+  claim self == Session { ..old self, game: @game }
+  claim changes_only(old @game, @game, [:restored, :slips])
   claim restores_just(old @game, @game, round, dishes)
 
   restored_before = @game.restored.size
@@ -179,8 +177,8 @@ fn Session.guess(edit self, round: Round, dishes: [Dish]) -> Text {
 // after a miss, so that only the dishes that change have to be typed again.
 fn Session.order(edit self, dishes: [Dish]) -> Text {
   proved require @game.open_round() is none and not @is_over
-  claim @game.puzzle == old @game.puzzle and @game.restored == old @game.restored
-  claim @game.is_noisy == old @game.is_noisy and @game.has_skipped == old @game.has_skipped
+  claim self == Session { ..old self, game: @game, draft: @draft, is_over: @is_over }
+  claim changes_only(old @game, @game, [:slips])
   claim @is_over == is_answer(@draft, @game.puzzle)
   claim if gives_answer(dishes, @game.puzzle) { @is_over }
   claim if all_have_guests(dishes, @game.puzzle.final_order) {
@@ -256,7 +254,7 @@ fn Session.is_stuck_at(self, place: Size) -> Bool {
 
 fn Session.next_hint(edit self) -> Journey {
   proved require not @is_over
-  claim @game == old @game and @draft == old @draft and not @is_over
+  claim self == Session { ..old self, hints: @hints }
   claim result.is_true_of(@game.puzzle) and result.round == @game.open_round()
   claim @lacks_word(result.from)
 

@@ -42,7 +42,7 @@ pub type Verdict =
   | not_ordered
   | not_on_menu
 
-pub fn Game.new(take puzzle: Puzzle, is_noisy: Bool = false) -> Game {
+pub fn Game.new(take puzzle: Puzzle, is_noisy: Bool) -> Game {
   claim result.restored.is_empty() and result.is_noisy == is_noisy and not result.has_skipped
   claim result.puzzle == puzzle and result.slips == 0 and result.open_round() == 0
 

@@ -2,7 +2,7 @@ import ./dealer { deal }
 import ./puzzle { Night }
 
 test "rounds open in turn, and only when every dish is restored" (night: Night, seed: Int) {
-  var game = Game(deal(night, seed))
+  var game = Game(deal(night, seed), is_noisy: false)
   for round in 0..round_count {
     for guest in reverse 0..night.guests {
       expect game.open_round() == round
@@ -17,7 +17,7 @@ test "only a wrong guess at a dish that's still garbled is a slip" {
   puzzle = deal(:busy, 1)
   ordered = dish_of(puzzle.rounds[0], 1)
   garbled = dish_of(puzzle.pattern.garble(puzzle.rounds[0]), 1)
-  var game = Game(puzzle)
+  var game = Game(puzzle, is_noisy: false)
   expect game.guess(0, garbled) == :wrong(1)
   expect game.guess(0, dish_of(puzzle.rounds[1], 1)) == :fits_nobody
   expect game.guess(0, ordered) == :right(1)
@@ -26,7 +26,7 @@ test "only a wrong guess at a dish that's still garbled is a slip" {
 }
 
 fn after_rounds(night: Night, seed: Int, count: Size) -> Game {
-  var game = Game(deal(night, seed))
+  var game = Game(deal(night, seed), is_noisy: false)
   for round in 0..count {
     for guest in 0..night.guests {
       _ = game.guess(round, dish_of(game.puzzle.rounds[round], guest))

@@ -40,7 +40,7 @@ const noisy_room = """
   Send those sounds home by his pattern, and find the dish on the menu.
   """
 
-pub fn welcome(night: Night, seed: Int, is_noisy: Bool = false) -> Text {
+pub fn welcome(night: Night, seed: Int, is_noisy: Bool) -> Text {
   option = if is_noisy { " --noisy" } else { "" }
   tonight: Text = if is_noisy { "{habit(night)}\n{noisy_room}" } else { habit(night) }
   """

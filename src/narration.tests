@@ -2,7 +2,7 @@ import ./dealer { deal }
 
 // The columns have to line up, which test/player.py doesn't look at.
 test "the chart has each round's own sounds, as ordered and as he said them" {
-  var game = Game(deal(:busy, 1))
+  var game = Game(deal(:busy, 1), is_noisy: false)
   for round in 0..round_count {
     for guest in 0..3 {
       _ = game.guess(round, dish_of(game.puzzle.rounds[round], guest))
@@ -41,7 +41,7 @@ test "the sound of a c is explained only when s and k were mixed up" {
 }
 
 test "the welcome gives the rules, and every command" {
-  text = welcome(each(Night.all), 1)
+  text = welcome(each(Night.all), 1, is_noisy: each(false, true))
   expect text.contains("Endings stay put") and text.contains("He keeps to one pattern all night")
   name = each("hint", "notes", "look", "menu", "menu s", "skip", "give up", "quit")
   expect text.contains("\n  {name}  ")
@@ -54,7 +54,7 @@ test "the menu is shown whole, in alphabetical order" {
 }
 
 test "after a skip, the chart leaves out round 3, and a win says so" {
-  var game = Game(deal(:busy, 1))
+  var game = Game(deal(:busy, 1), is_noisy: false)
   for round in 0..2 {
     for guest in 0..3 {
       _ = game.guess(round, dish_of(game.puzzle.rounds[round], guest))

@@ -285,7 +285,7 @@ test "after a skip, no board or chart shows a dish of round 3, until I give up" 
 
 test "whichever words of the final order are wrong, the hints are about just those" {
   puzzle = deal(:busy, 1)
-  var model = Model { puzzle }, session = Session(puzzle)
+  var model = Model { puzzle }, session = Session(puzzle, is_noisy: false)
   while model.stage < final_stage { _ = model.say(edit session, model.right_attempts()) }
 
   // Each bit stands for a word that's given a v, which this table's order doesn't have.

@@ -58,7 +58,7 @@ spec fn gives_answer(named: [Dish], puzzle: Puzzle) -> Bool {
     and every guest in 0..puzzle.night.guests { named.has(dish_of(puzzle.answer(), guest)) }
 }
 
-pub fn Session.new(take puzzle: Puzzle, is_noisy: Bool = false) -> Session {
+pub fn Session.new(take puzzle: Puzzle, is_noisy: Bool) -> Session {
   claim result.game.puzzle == puzzle and result.hints.given.is_empty() and not result.is_over
   claim result.game.restored.is_empty() and every dish in result.draft { dish is none }
   claim result.game.is_noisy == is_noisy and not result.game.has_skipped

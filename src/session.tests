@@ -1,7 +1,7 @@
 import ./dealer { deal }
 
 // In this puzzle, the first round is bacon sandwich, treacle tart and jelly beans.
-fn busy_night() -> Session { Session(deal(:busy, 1)) }
+fn busy_night() -> Session { Session(deal(:busy, 1), is_noisy: false) }
 
 test "a guess is told how close it came" {
   var session = busy_night()

@@ -2,10 +2,10 @@
 // and doesn't use the dealer's list.
 import ./barred
 import ./dealer { deal }
-import ./game { Game }
+import ./helpers { after_rounds }
 import ./menu
-import ./orders { Order, dish_of, dishes_of, order_of }
-import ./puzzle { Night, Puzzle }
+import ./orders { Order, dishes_of, order_of }
+import ./puzzle { Night, Puzzle, round_count }
 
 const foul: List<Text> = ["squawberry", "spicken", "spickled", "shart", "cumplings", "naked teans"]
 
@@ -31,13 +31,9 @@ fn foul_dishes(orders: [Order]) -> List<Text> {
 // Wins the night, after trying every final order. Returns the garbled rounds, what the waiter says
 // to each miss, and the order that wins.
 fn all_garbled(puzzle: Puzzle, is_noisy: Bool) -> List<Order> {
-  var game = Game(puzzle, is_noisy), garbled = List<Order>()
-  while game.open_round() is some(round) {
-    order = puzzle.rounds[round]
-    garbled.push(puzzle.pattern.garble(order))
-    for guest in 0..puzzle.night.guests { _ = game.guess(round, dish_of(order, guest)) }
-  }
-
+  var game = after_rounds(puzzle, round_count, is_noisy)
+  expect game.open_round() is none
+  var garbled = puzzle.rounds.map(order => puzzle.pattern.garble(order))
   for spoken in arrangements(puzzle.final_order) {
     if spoken == puzzle.answer() { continue }
     :garbled(said) = game.order(spoken) else panic("he garbles any other arrangement")

@@ -1,4 +1,5 @@
 import ./dealer { deal }
+import ./helpers { after_rounds, dish_named }
 import ./puzzle { Night }
 
 test "rounds open in turn, and only when every dish is restored" (night: Night, seed: Int) {
@@ -25,22 +26,13 @@ test "only a wrong guess at a dish that's still garbled is a slip" {
   expect game.slips == 1 and game.restored == [ordered]
 }
 
-fn after_rounds(night: Night, seed: Int, count: Size) -> Game {
-  var game = Game(deal(night, seed), is_noisy: false)
-  for round in 0..count {
-    for guest in 0..night.guests {
-      _ = game.guess(round, dish_of(game.puzzle.rounds[round], guest))
-    }
-  }
-
-  game
+fn at_final_order(night: Night, seed: Int) -> Game {
+  after_rounds(deal(night, seed), round_count, is_noisy: false)
 }
-
-fn at_final_order(night: Night, seed: Int) -> Game { after_rounds(night, seed, round_count) }
 
 test "a skip goes from round 3 to the final order, and the same answer wins" {
   night = each(Night.all)
-  var game = after_rounds(night, 2, 2)
+  var game = after_rounds(deal(night, 2), 2, is_noisy: false)
   for guest in 0..each(0..night.guests) { _ = game.guess(2, dish_of(game.puzzle.rounds[2], guest)) }
   expect game.skip() == :skipped and game.open_round() is none
   expect game.skip() == :no_round_left and game.has_skipped
@@ -56,7 +48,7 @@ test "a skip that's refused changes nothing" {
     (1, 2, Skip.round_is_needed),  // Words 2 and 4 open alike in rounds 1 and 2.
     (1, 3, Skip.no_round_left),
   )
-  before = after_rounds(:quiet, seed, rounds)
+  before = after_rounds(deal(:quiet, seed), rounds, is_noisy: false)
   var game = copy before
   expect game.skip() == refusal and game == before
 }
@@ -77,14 +69,6 @@ test "a final order with the wrong sounds is explained, and isn't a slip" {
   var game = at_final_order(:busy, 1), spoken = game.puzzle.answer()
   lost = replace(edit spoken[0].sound, spoken[1].sound)
   expect game.order(spoken) == :other_sounds([spoken[1].sound], [lost]) and game.slips == 0
-}
-
-fn dish_named(name: Str) -> Dish {
-  [some(first), some(second)] = name.words().map(word => Word.read(word)) else {
-    panic("the test's dish can be read")
-  }
-
-  Dish { first, second }
 }
 
 // In round 2, Ada's honey cake is heard in full. Eli's banana bread and Ivy's braised cabbage lose

@@ -1,15 +1,11 @@
 // Checks lookups from the typed line to the printed reply.
-import ./dealer { deal }
+import ./helpers { busy_night_after }
 import ./menu
 import ./session { Session }
 import ./words { Sound, Word }
 
 // Dishes are drowned here, so a line that's taken for a guess can cost a slip.
-fn in_a_noisy_round() -> Session {
-  var session = Session(deal(:busy, 1), is_noisy: true)
-  _ = session.reply("bacon sandwich, treacle tart, jelly beans")
-  session
-}
+fn in_a_noisy_round() -> Session { busy_night_after(1, is_noisy: true) }
 
 test "any letters that can open a typed word look up that word's sound" {
   var session = in_a_noisy_round()

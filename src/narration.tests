@@ -1,16 +1,11 @@
 import ./dealer { deal }
+import ./helpers { after_rounds }
 
 // The columns have to line up, which test/player.py doesn't look at.
 test "the chart has each round's own sounds, as ordered and as he said them" {
-  var game = Game(deal(:busy, 1), is_noisy: false)
-  for round in 0..round_count {
-    for guest in 0..3 {
-      _ = game.guess(round, dish_of(game.puzzle.rounds[round], guest))
-    }
-  }
+  game = after_rounds(deal(:busy, 1), round_count, is_noisy: false)
 
-  // The rounds are bacon sandwich, treacle tart, jelly beans; hash browns, pecan pie, dried
-  // mango; and strawberry shortcake, fried rice, wild rice. Sounds go 1 > 4 > 2 and 3 > 5 > 6.
+  // `helpers.busy_rounds` has this night's dishes and routes.
   expect notes(game, []) == """
     Your notes. Each column that was ordered turns up again in what he said:
       word       1    2   3   4    5   6
@@ -54,13 +49,7 @@ test "the menu is shown whole, in alphabetical order" {
 }
 
 test "after a skip, the chart leaves out round 3, and a win says so" {
-  var game = Game(deal(:busy, 1), is_noisy: false)
-  for round in 0..2 {
-    for guest in 0..3 {
-      _ = game.guess(round, dish_of(game.puzzle.rounds[round], guest))
-    }
-  }
-
+  var game = after_rounds(deal(:busy, 1), 2, is_noisy: false)
   chart = notes(game, [])
   expect game.skip() == :skipped
   expect notes(game, []) == chart and chart.contains("he said 2") and not chart.contains("said 3")

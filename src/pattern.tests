@@ -1,6 +1,4 @@
-fn words_of(text: Str) -> List<Word> {
-  text.words().map(word => Word.read(word) else panic("the test's words can be read"))
-}
+import ./helpers { words_of }
 
 test "jelly beans become belly jeans" {
   var pattern = Pattern(2)

@@ -173,6 +173,11 @@ fn Model.right_attempts(self) -> List<Attempt> {
   List.filled_by(@size() / 2, guest => @right_attempt(@stage, guest))
 }
 
+// Restores every round before this stage, without a mistake.
+fn Model.play_to(edit self, edit session: Session, stage: Size) {
+  while @stage < stage { _ = @say(edit session, @right_attempts()) }
+}
+
 type Place = Size where it < 8
 type Stage = Size where it <= final_stage
 
@@ -242,7 +247,7 @@ test "a night goes as the plain model says" (night: Night, seed: Int, start: Sta
   puzzle = deal(night, seed)
   is_noisy = each(false, true)
   var model = Model { puzzle, is_noisy }, session = Session(puzzle, is_noisy), reply = ""
-  for _ in 0..start { reply = model.say(edit session, model.right_attempts()) }
+  model.play_to(edit session, start)
   for step in steps {
     model.check_board(session.reply("look"))
     reply = model.take_step(edit session, step)
@@ -267,7 +272,7 @@ test "after a skip, no board or chart shows a dish of round 3, until I give up" 
   puzzle = deal(night, seed)
   is_noisy = each(false, true)
   var model = Model { puzzle, is_noisy }, session = Session(puzzle, is_noisy)
-  for _ in 0..2 { _ = model.say(edit session, model.right_attempts()) }
+  model.play_to(edit session, 2)
   chart = session.reply("notes")
   dishes = model.right_attempts().map(attempt => attempt.text())
   for step in before.first_items(3) + [Step.skip] + after {
@@ -286,7 +291,7 @@ test "after a skip, no board or chart shows a dish of round 3, until I give up" 
 test "whichever words of the final order are wrong, the hints are about just those" {
   puzzle = deal(:busy, 1)
   var model = Model { puzzle }, session = Session(puzzle, is_noisy: false)
-  while model.stage < final_stage { _ = model.say(edit session, model.right_attempts()) }
+  model.play_to(edit session, final_stage)
 
   // Each bit stands for a word that's given a v, which this table's order doesn't have.
   wrong_bits = each(1..64)
@@ -318,7 +323,7 @@ test "a right dish is counted, or else the reply says that it wasn't" (
   puzzle = deal(night, seed)
   is_noisy = each(false, true)
   var model = Model { puzzle, is_noisy }, session = Session(puzzle, is_noisy)
-  for _ in 0..each(0..=final_stage) { _ = model.say(edit session, model.right_attempts()) }
+  model.play_to(edit session, each(0..=final_stage))
   attempt = model.right_attempt(model.stage, place % model.size() / 2)
   stray = each(Stray.all).text
   reply = session.reply(each("{attempt.text()}, {stray}", "{stray}, {attempt.text()}"))

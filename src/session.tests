@@ -1,7 +1,11 @@
 import ./dealer { deal }
+import ./helpers { busy_night_after, busy_rounds }
 
-// In this puzzle, the first round is bacon sandwich, treacle tart and jelly beans.
-fn busy_night() -> Session { Session(deal(:busy, 1), is_noisy: false) }
+fn busy_night() -> Session { busy_night_after(0, is_noisy: false) }
+
+fn at_round_3() -> Session { busy_night_after(2, is_noisy: false) }
+
+fn at_final_order() -> Session { busy_night_after(3, is_noisy: false) }
 
 test "a guess is told how close it came" {
   var session = busy_night()
@@ -24,15 +28,6 @@ test "a guess is told how close it came" {
 test "one line can restore a round" {
   var session = busy_night()
   expect session.reply("jelly beans, bacon sandwich, treacle tart").contains("Round 2 of 3")
-}
-
-// The table then wants winter squash, mushroom risotto and jam doughnuts.
-fn at_final_order() -> Session {
-  var session = busy_night()
-  _ = session.reply("bacon sandwich, treacle tart, jelly beans")
-  _ = session.reply("hash browns, pecan pie, dried mango")
-  _ = session.reply("strawberry shortcake, fried rice, wild rice")
-  session
 }
 
 test "the final order can be given a dish at a time, in any order" {
@@ -80,12 +75,8 @@ test "a typo in the final order doesn't drop the line's other dishes without a w
 }
 
 test "the line that ends the rounds can't also give the final order" {
-  var session = busy_night()
-  _ = session.reply("bacon sandwich, treacle tart, jelly beans")
-  _ = session.reply("hash browns, pecan pie, dried mango")
-  _ = session.reply(
-    "strawberry shortcake, fried rice, wild rice, rinter wash, jushroom squisotto, dam moughnuts"
-  )
+  var session = at_round_3()
+  _ = session.reply("{busy_rounds[2]}, rinter wash, jushroom squisotto, dam moughnuts")
   expect session.question() == at_final_order().question() and not session.is_over
 }
 
@@ -186,9 +177,7 @@ test "dishes are looked up by whole sounds, and listed alphabetically" {
 }
 
 test "skip goes straight to the final order, which is asked as always" {
-  var session = busy_night()
-  _ = session.reply("bacon sandwich, treacle tart, jelly beans")
-  _ = session.reply("hash browns, pecan pie, dried mango")
+  var session = at_round_3()
   _ = session.reply(each("look", "fried rice"))
   expect session.reply("skip") == "The waiter tears up round 3.\n\n{at_final_order().question()}"
   expect session.reply("wild rice").starts_with("Nobody's dish")

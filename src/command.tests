@@ -40,23 +40,6 @@ test "every guest's name is ignored" {
   expect parse("{each("Ada", "ELI", "ivy", "Uma")}: jelly beans") == :dishes([jelly_beans])
 }
 
-test "the menu is searched by one or two sounds' names" {
-  sound = each(Sound.all)
-  expect parse("menu {sound.name}") == :look_up(sound, none)
-  expect parse("Menu K~ {sound.name}~") == :look_up(:k, sound)
-}
-
-test "a lookup takes a sound's spellings too, and a c in one is always hard" {
-  expect parse("menu c") == :look_up(:k, none)
-  expect parse("menu c k") == :look_up(:k, :k)
-  expect parse("menu s c") == :look_up(:s, :k)
-  expect parse("menu sc squ") == :look_up(:sk, :skw)
-}
-
-test "any other line that starts with menu is refused" {
-  expect parse(each("menu soup", "menu soup c", "menu s soup", "menu s t p")) == :not_a_lookup
-}
-
 test "skip is a command only when it has no other word with it" {
   expect parse(each("skip", "SKIP!", "skip 3")) == :skip
   expect parse(each("skip round", "skip round 3", "skip skip")) is :dishes([_])

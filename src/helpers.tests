@@ -2,7 +2,7 @@
 import ./dealer { deal }
 import ./game { Game }
 import ./menu { Dish }
-import ./orders { dishes_of }
+import ./orders { dishes_of, order_of }
 import ./puzzle { Puzzle }
 import ./session { Session }
 import ./words { Word }
@@ -14,6 +14,10 @@ pub fn words_of(text: Str) -> List<Word> {
 pub fn dish_named(name: Str) -> Dish {
   [first, second] = words_of(name) else panic("the test's dish is two words")
   Dish { first, second }
+}
+
+pub fn menu_endings() -> List<Text> {
+  Set.of(order_of(menu.dishes).map(word => word.ending)).keys()
 }
 
 // Returns a game whose first `count` rounds have been restored without a slip.

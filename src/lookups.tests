@@ -1,8 +1,62 @@
 // Checks lookups from the typed line to the printed reply.
+import ./command { parse }
 import ./helpers { busy_night_after }
 import ./menu
 import ./session { Session }
 import ./words { Sound, Word }
+
+test "the menu is searched by one or two sounds' names" {
+  sound = each(Sound.all)
+  expect parse("menu {sound.name}") == :look_up(sound, none)
+  expect parse("Menu K~ {sound.name}~") == :look_up(:k, sound)
+}
+
+test "a lookup takes a sound's spellings too, and a c in one is always hard" {
+  expect parse("menu c") == :look_up(:k, none)
+  expect parse("menu c k") == :look_up(:k, :k)
+  expect parse("menu s c") == :look_up(:s, :k)
+  expect parse("menu sc squ") == :look_up(:sk, :skw)
+}
+
+test "any other line that starts with menu is refused" {
+  expect parse(each("menu soup", "menu soup c", "menu s soup", "menu s t p")) == :not_a_lookup
+}
+
+test "dishes are looked up by whole sounds, and listed alphabetically" {
+  var session = busy_night_after(0, is_noisy: false)
+  expect session.reply("menu k")
+    == "First word k, second word any:\n  carrot cake\n  cauliflower cheese"
+  expect session.reply("menu w") == """
+    First word w, second word any:
+      walnut crumble
+      wheat croutons
+      wild rice
+      winter squash
+    """
+  expect session.reply("menu w kr")
+    == "First word w, second word kr:\n  walnut crumble\n  wheat croutons"
+  (first, second) = each(("w", "k"), ("kr", "w"))
+  expect session.reply("menu {first} {second}")
+    == "First word {first}, second word {second}:\nNo dish on the menu opens like that."
+}
+
+test "a lookup takes the menu's own spellings" {
+  var session = busy_night_after(0, is_noisy: false)
+  expect session.reply("menu cr").ends_with("  crab cakes\n  cream puffs")
+  expect session.reply("menu w squ").ends_with("  winter squash")
+}
+
+test "a wildcard before a sound looks it up as the second word's" {
+  var session = busy_night_after(0, is_noisy: false)
+  expect session.reply("menu ? br") == """
+    First word any, second word br:
+      banana bread
+      fennel broth
+      garlic bread
+      hash browns
+      scotch broth
+    """
+}
 
 // Dishes are drowned here, so a line that's taken for a guess can cost a slip.
 fn in_a_noisy_round() -> Session { busy_night_after(1, is_noisy: true) }

@@ -30,6 +30,22 @@ test "one line can restore a round" {
   expect session.reply("jelly beans, bacon sandwich, treacle tart").contains("Round 2 of 3")
 }
 
+test "two right dishes that are joined by \"and\" are both restored" {
+  var session = busy_night()
+  expect session.reply("treacle tart and jelly beans")
+    .starts_with("Yes! Eli ordered treacle tart.\nYes! Ivy ordered jelly beans.\n")
+}
+
+test "the final order is asked for garbled" {
+  expect at_final_order().question() == """
+    The final order is yours to give. The table wants:
+      Ada  1 winter    2 squash     you say: ?
+      Eli  3 mushroom  4 risotto    you say: ?
+      Ivy  5 jam       6 doughnuts  you say: ?
+    Type or retype each dish garbled, so that the waiter's pattern puts it right.
+    """
+}
+
 test "the final order can be given a dish at a time, in any order" {
   var session = at_final_order()
   expect session.reply("dam moughnuts").contains("you say: dam moughnuts")
@@ -78,11 +94,6 @@ test "the line that ends the rounds can't also give the final order" {
   var session = at_round_3()
   _ = session.reply("{busy_rounds[2]}, rinter wash, jushroom squisotto, dam moughnuts")
   expect session.question() == at_final_order().question() and not session.is_over
-}
-
-test "any line gets a reply" (is_final: Bool, lines: List<Text>) {
-  var session = if is_final { at_final_order() } else { busy_night() }
-  for line in lines { expect not session.reply(line).is_empty() }
 }
 
 test "a hint is about a dish that's still garbled" {
@@ -134,14 +145,9 @@ test "giving up shows the answers and ends the night" {
   expect session.is_over
 }
 
-test "the final order is asked for garbled" {
-  expect at_final_order().question() == """
-    The final order is yours to give. The table wants:
-      Ada  1 winter    2 squash     you say: ?
-      Eli  3 mushroom  4 risotto    you say: ?
-      Ivy  5 jam       6 doughnuts  you say: ?
-    Type or retype each dish garbled, so that the waiter's pattern puts it right.
-    """
+test "any line gets a reply" (is_final: Bool, lines: List<Text>) {
+  var session = if is_final { at_final_order() } else { busy_night() }
+  for line in lines { expect not session.reply(line).is_empty() }
 }
 
 test "a line that isn't a guess is answered, and changes nothing" {
@@ -156,24 +162,6 @@ test "a line that isn't a guess is answered, and changes nothing" {
   )
   var session = copy before
   expect session.reply(line).starts_with(opening) and session == before
-}
-
-test "dishes are looked up by whole sounds, and listed alphabetically" {
-  var session = busy_night()
-  expect session.reply("menu k")
-    == "First word k, second word any:\n  carrot cake\n  cauliflower cheese"
-  expect session.reply("menu w") == """
-    First word w, second word any:
-      walnut crumble
-      wheat croutons
-      wild rice
-      winter squash
-    """
-  expect session.reply("menu w kr")
-    == "First word w, second word kr:\n  walnut crumble\n  wheat croutons"
-  (first, second) = each(("w", "k"), ("kr", "w"))
-  expect session.reply("menu {first} {second}")
-    == "First word {first}, second word {second}:\nNo dish on the menu opens like that."
 }
 
 test "skip goes straight to the final order, which is asked as always" {
@@ -199,28 +187,4 @@ test "skip is refused when the pattern can't be known without round 3, and the n
     """
   expect session == before
   expect session.reply("wild rice, baked beans").contains("The final order is yours to give.")
-}
-
-test "a lookup takes the menu's own spellings" {
-  var session = busy_night()
-  expect session.reply("menu cr").ends_with("  crab cakes\n  cream puffs")
-  expect session.reply("menu w squ").ends_with("  winter squash")
-}
-
-test "a wildcard before a sound looks it up as the second word's" {
-  var session = busy_night()
-  expect session.reply("menu ? br") == """
-    First word any, second word br:
-      banana bread
-      fennel broth
-      garlic bread
-      hash browns
-      scotch broth
-    """
-}
-
-test "two right dishes that are joined by \"and\" are both restored" {
-  var session = busy_night()
-  expect session.reply("treacle tart and jelly beans")
-    .starts_with("Yes! Eli ordered treacle tart.\nYes! Ivy ordered jelly beans.\n")
 }

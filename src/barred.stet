@@ -3,7 +3,8 @@ import ./menu { Dish }
 import ./orders { dish_of, guest_with_endings }
 import ./words { Sound, Word }
 
-// Adding to either list changes the puzzle of each seed that could make the new entry.
+// Adding to either list changes the puzzle of each seed that could make the new entry, so
+// test/seeds.py then needs new tables. foul_words.tests and test/player.py keep lists of their own.
 const barred_words: List<Word> = [
   Word { sound: :skw, ending: "awberry" },
   Word { sound: :sp, ending: "icken" },

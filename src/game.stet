@@ -32,15 +32,15 @@ pub spec fn changes_only(before: Game, after: Game, changed: [Progress]) -> Bool
   }
 }
 
-// The first three cases hold the guest whose dish has the guess's endings. The last two stand in
-// for `fits_nobody` while a dish is drowned, and cover a wrong guess that has its endings too.
+// What a guess comes to. A case that holds a number names the guest whose dish has the guess's
+// endings. A wrong guess is never matched to a drowned dish, which would give its endings away.
 pub type Verdict =
   | right(Size)
-  | repeated(Size)
-  | wrong(Size)
-  | fits_nobody
-  | not_ordered
-  | not_on_menu
+  | repeated(Size)  // That guest's dish is already restored.
+  | wrong(Size)     // That guest's dish is still garbled, and is heard in full.
+  | fits_nobody     // It matches no dish, and none is drowned.
+  | not_ordered     // It matches no dish while one is drowned, and it's on the menu.
+  | not_on_menu     // It matches no dish while one is drowned, and it isn't on the menu.
 
 pub fn Game.new(take puzzle: Puzzle, is_noisy: Bool) -> Game {
   claim result.restored.is_empty() and result.is_noisy == is_noisy and not result.has_skipped

@@ -3,10 +3,15 @@ import ./words { Sound, Word }
 
 pub data Dish { first: Word, second: Word }
 
-// Two rules limit what can go here, and menu.tests checks both. No two dishes may have the same
-// pair of endings, or a garbled one would have two answers. And any sound can land on any ending,
-// so there's no duck, corn or stew: another sound would make those obscene or a slur.
-// A seed draws dishes by their positions, so moving one changes the puzzles that seeds give.
+// Before you add or change a dish:
+// - Give it a pair of endings that no other dish has, or a garbled dish would have two answers. The
+//   build works that out in `endings_all_differ`, and `stet prove` fails if two are alike.
+// - Read each new ending with every sound, since any sound can land on it. foul_words.tests lists
+//   the words to read, until the ending is added to its `vetted_endings`.
+// - If one of those words, or a dish made of them, is obscene or a slur, list it in barred.stet, or
+//   choose another dish. That's why there's no duck, corn or stew.
+// - A seed draws dishes by their positions, so adding or moving one changes the puzzles that seeds
+//   give. test/seeds.py says how to record the new ones.
 const names: List<Text> = [
   "bacon sandwich",
   "baked beans",

@@ -4,7 +4,8 @@ import ./noise { Loss }
 import ./plain_fitting { fitting_patterns }
 import ./puzzle { Puzzle }
 
-// This follows NOTES.md word for word, and looks only at what the waiter said in this round.
+// This follows NOTES.md on which dishes could be a guest's, and README.md on what's then drowned.
+// It looks only at what the waiter said in this round.
 pub fn plain_loss(puzzle: Puzzle, round: Size, guest: Size) -> Loss {
   if round == 0 { return :nothing }
   said = puzzle.pattern.garble(puzzle.rounds[round])

@@ -1,5 +1,5 @@
-// Plays generated nights, mistakes and all, beside a plain model that's written from NOTES.md.
-// The model takes the puzzle and the spelling from the program, and none of its rules.
+// Plays generated nights, mistakes and all, beside a plain model that's written from README.md and
+// NOTES.md. The model takes the puzzle and the spelling from the program, and none of its rules.
 import ./dealer { deal }
 import ./menu { Dish, spell }
 import ./plain_fitting { fitting_patterns }

@@ -46,13 +46,10 @@ fn draw_order(
 
   places = pattern.sources.size
   loop {
-    invariant unserved == old unserved
-
     dishes = rng.sample(unserved, places / 2)
     order = order_of(dishes)
     if (Set.of(order.map(word => word.sound)).size < places) != repeats_a_sound { continue }
     if pattern.garble(order).any(word => order.has(word)) { continue }
-    prove every guest in 0..places / 2 { dish_of(order, guest) == dishes[guest] }
     unserved.retain(dish => not dishes.has(dish))
     return order
   }

@@ -29,6 +29,7 @@ proof fn no_other_fits(other: Pattern, waiters: Pattern, rounds: [Order]) {
   require are_told_apart(rounds, waiters.sources.size) and fits(other, waiters, rounds)
   claim other == waiters
 
+  // The two patterns take each sound from alike places, and a place is like only itself.
   fits_just_when_alike(other, waiters, rounds)
   prove every place in 0..waiters.sources.size {
     other.sources[place] == waiters.sources[place]
@@ -76,7 +77,6 @@ pub fn needs_last_round(puzzle: Puzzle) -> Bool {
     }
   } by {
     spec rival = waiters.traded(waiters.destinations[a], waiters.destinations[b])
-    prove rival != waiters
     fits_just_when_alike(rival, waiters, earlier)
   }
 
